@@ -1,0 +1,15 @@
+# Notes
+
+## Open questions
+- **How many kinds are there?** The spec names three as examples, and asks for bit arithmetic. Here the program chooses its own, numbered 0 to 63, so that a mask is one word.
+- **What does abandoning a token do?** The spec doesn't say. Here it ends the section and unmasks nothing, since a section that gives up may have left its work half done. The kinds stay masked until a token from further out is restored, and for good if there is none.
+- **Does a restore deliver the events that it releases?** Here it makes them ready, and the program takes them one at a time. So a handler never runs in the middle of a restore, and a section that a handler opens holds back the rest.
+
+## Rules that must always hold
+1. I'm never handed an event while its kind is masked, and the other kinds keep flowing.
+2. No event is lost or delivered twice, and events of one kind reach me in the order they arrived.
+3. Masking adds the kinds that I asked for, and never unmasks one.
+4. Restoring my token brings back exactly the mask from when it was issued.
+5. A token is restored only once, and only while it's the innermost one outstanding on its own loop. Any other restore is refused and changes nothing.
+6. While my section is open, nothing that another section does can unmask my kinds.
+7. Nobody can forge, copy, inspect, print or silently drop a token.

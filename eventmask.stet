@@ -1,0 +1,6 @@
+// An event loop whose critical sections can mask kinds of event.
+
+pub module
+
+must be proved
+must only panic explicitly
