@@ -4,3 +4,8 @@ pub module
 
 must be proved
 must only panic explicitly
+
+import ./mask
+
+pub type Kind = mask.Kind
+pub type Mask = mask.Mask

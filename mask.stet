@@ -1,0 +1,89 @@
+// Kinds of event, and sets of them.
+
+import masks
+
+pub const kind_count = 64
+
+// The program chooses what each number stands for.
+pub type Kind = Int where 0 <= it < kind_count
+
+// A set of kinds, with one bit for each.
+pub type Mask { bits: u64 }
+
+pub Mask is Equal
+
+pub Mask is Shown {
+  fn text(self) -> Text { "{@kinds()}" }
+}
+
+pub fn Mask.empty() -> Mask {
+  claim every kind: Kind { not result.has(kind) }
+
+  Mask { bits: 0 }
+}
+
+pub fn Mask.all() -> Mask {
+  claim every kind: Kind { result.has(kind) }
+
+  Mask { bits: u64.max_value() }
+}
+
+// The kinds may be in any order, and may repeat.
+pub fn Mask.of(kinds: [Kind]) -> Mask {
+  claim every kind: Kind { result.has(kind) == kinds.has(kind) }
+
+  var mask = Mask.empty()
+  for at, added in kinds {
+    invariant every kind: Kind { mask.has(kind) == kinds[..at].has(kind) }
+
+    mask = mask.including(added)
+  }
+
+  mask
+}
+
+pub fn Mask.has(self, kind: Kind) -> Bool { (@bits >> kind) & 1 == 1 }
+
+pub fn Mask.including(self, added: Kind) -> Mask {
+  claim every kind: Kind { result.has(kind) == (@has(kind) or kind == added) }
+
+  Mask { bits: @bits | (u64(1) << added) }
+}
+
+pub fn Mask.excluding(self, removed: Kind) -> Mask {
+  claim every kind: Kind { result.has(kind) == (@has(kind) and kind != removed) }
+
+  Mask { bits: @bits & ~(u64(1) << removed) }
+}
+
+pub fn Mask.union(self, other: Mask) -> Mask {
+  claim every kind: Kind { result.has(kind) == (@has(kind) or other.has(kind)) }
+
+  Mask { bits: @bits | other.bits }
+}
+
+pub fn Mask.difference(self, other: Mask) -> Mask {
+  claim every kind: Kind { result.has(kind) == (@has(kind) and not other.has(kind)) }
+
+  Mask { bits: @bits & ~other.bits }
+}
+
+// Returns the lowest kind in the set, or none if it's empty.
+pub fn Mask.first(self) -> Kind? {
+  claim if result is some(first) { @has(first) }
+  claim every kind: Kind {
+    if @has(kind) { result is some(first) and first <= kind }
+  }
+
+  Kind.of(masks.first_set_bit(@bits))
+}
+
+// Lists the kinds in ascending order.
+pub fn Mask.kinds(self) -> List<Kind> {
+  var kinds = List<Kind>()
+  for kind in 0..kind_count {
+    if @has(kind) { kinds.push(kind) }
+  }
+
+  kinds
+}
