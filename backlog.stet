@@ -1,0 +1,116 @@
+// The events that have arrived and haven't been delivered yet.
+
+import ./mask { Kind, Mask, kind_count }
+
+// `arrival` counts the events that came before this one, of any kind.
+pub data Entry<T: Owned> { arrival: Int, payload: T }
+
+pub data Event<T: Owned> { kind: Kind, payload: T }
+
+// Each kind has its own queue, so a pile of masked events costs the other kinds nothing.
+pub type Backlog<T: Owned> {
+  queues: List<Deque<Entry<T>>>,
+  occupied: Mask,
+  pub readonly arrivals: Int,
+} where queues.size == kind_count
+  claim every kind: Kind { @occupied.has(kind) == (@queues[kind].size > 0) }
+  claim every kind: Kind { is_in_order(@queues[kind].items(), @arrivals) }
+
+spec fn is_in_order<T: Owned>(entries: [Entry<T>], arrivals: Int) -> Bool {
+  every i in 0..entries.size {
+    entries[i].arrival < arrivals and every j in 0..i { entries[j].arrival < entries[i].arrival }
+  }
+}
+
+// The events of one kind, oldest first.
+pub spec fn Backlog.waiting(self, kind: Kind) -> [Entry<T>] { @queues[kind].items() }
+
+pub fn Backlog.new() -> Backlog<T> {
+  claim every kind: Kind { result.waiting(kind).size == 0 }
+
+  queues = List.filled_by(kind_count, _ => Deque<Entry<T>>())
+  Backlog { queues, occupied: Mask.empty(), arrivals: 0 }
+}
+
+pub fn Backlog.count(self, kind: Kind) -> Size {
+  claim result == @waiting(kind).size
+
+  @queues[kind].size
+}
+
+pub fn Backlog.push(edit self, kind: Kind, take payload: T) {
+  spec entry = Entry { arrival: old @arrivals, payload: old payload }
+
+  claim identical(@waiting(kind), (old self).waiting(kind) + [entry])
+  claim every other: Kind {
+    other == kind or identical(@waiting(other), (old self).waiting(other))
+  }
+
+  @queues[kind].push_back(Entry { arrival: @arrivals, payload })
+  @occupied = @occupied.including(kind)
+  @arrivals += 1
+}
+
+// Removes and returns the oldest event whose kind isn't in `skipped`.
+pub fn Backlog.pop(edit self, skipped: Mask) -> Event<T>? {
+  claim if result is some(event) {
+    not skipped.has(event.kind) and @is_after_popping(old self, event)
+  } else {
+    identical(self, old self)
+  }
+
+  claim every kind: Kind {
+    if not skipped.has(kind) and (old self).waiting(kind).size > 0 {
+      result is some(event)
+        and (old self).waiting(event.kind)[0].arrival <= (old self).waiting(kind)[0].arrival
+    }
+  }
+
+  kind = try @oldest_kind(@occupied.difference(skipped))
+  entry = @queues[kind].pop_front() else panic("an occupied kind has an event")
+  if @queues[kind].is_empty() { @occupied = @occupied.excluding(kind) }
+  Event { kind, payload: take entry.payload }
+}
+
+// Whether this is `before` without `event`, which was at the front of its kind's queue.
+pub spec fn Backlog.is_after_popping(self, before: Backlog<T>, event: Event<T>) -> Bool {
+  queue = before.waiting(event.kind)
+  queue.size > 0
+    and identical(queue[0].payload, event.payload)
+    and identical(@waiting(event.kind), queue[1..])
+    and every other: Kind {
+      other == event.kind or identical(@waiting(other), before.waiting(other))
+    }
+}
+
+// Returns the candidate whose first event arrived earliest.
+fn Backlog.oldest_kind(self, candidates: Mask) -> Kind? {
+  proved require every kind: Kind {
+    if candidates.has(kind) { @occupied.has(kind) }
+  }
+
+  claim if result is some(oldest) { candidates.has(oldest) }
+  claim every kind: Kind {
+    if candidates.has(kind) {
+      result is some(oldest) and @waiting(oldest)[0].arrival <= @waiting(kind)[0].arrival
+    }
+  }
+
+  var oldest = try candidates.first()
+  var rest = candidates.excluding(oldest)
+  while rest.first() is some(next) {
+    invariant candidates.has(oldest)
+    invariant every kind: Kind {
+      if rest.has(kind) {
+        candidates.has(kind)
+      } else {
+        not candidates.has(kind) or @waiting(oldest)[0].arrival <= @waiting(kind)[0].arrival
+      }
+    }
+
+    if @queues[next][0].arrival < @queues[oldest][0].arrival { oldest = next }
+    rest = rest.excluding(next)
+  }
+
+  oldest
+}
