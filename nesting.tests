@@ -1,0 +1,34 @@
+test "restoring brings back each earlier mask, even where sections overlap" {
+  var nesting = Nesting.new(1)
+  outer = nesting.enter(Mask.of([0, 1]))
+  inner = nesting.enter(Mask.of([1, 63]))
+  expect nesting.mask.kinds() == [0, 1, 63]
+  :restored = nesting.restore(inner) else panic("inner is innermost")
+  expect nesting.mask.kinds() == [0, 1]
+  :restored = nesting.restore(outer) else panic("outer is innermost")
+  expect nesting.mask.kinds() == []
+}
+
+test "an early restore is refused, even if the sections have the same masks" {
+  kinds = each(Mask.empty(), Mask.of([3]))
+  var nesting = Nesting.new(1)
+  outer = nesting.enter(kinds)
+  inner = nesting.enter(kinds)
+  before = nesting
+  :refused(returned, why) = nesting.restore(outer) else panic("inner is still open")
+  expect why == :not_innermost and nesting == before
+  :restored = nesting.restore(inner) else panic("inner is innermost")
+  :restored = nesting.restore(returned) else panic("outer is innermost")
+  expect nesting.mask == Mask.empty()
+}
+
+test "a token from another loop is refused, even if the two have the same history" {
+  var ours = Nesting.new(1), theirs = Nesting.new(2)
+  our_token = ours.enter(Mask.of([3]))
+  their_token = theirs.enter(Mask.of([3]))
+  before = ours
+  :refused(returned, why) = ours.restore(their_token) else panic("the token isn't ours")
+  expect why == :wrong_loop and ours == before
+  :restored = ours.restore(our_token) else panic("our token is innermost")
+  :restored = theirs.restore(returned) else panic("their token is innermost")
+}
