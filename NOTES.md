@@ -13,3 +13,6 @@
 5. A token is restored only once, and only while it's the innermost one outstanding on its own loop. Any other restore is refused and changes nothing.
 6. While my section is open, nothing that another section does can unmask my kinds.
 7. Nobody can forge, copy, inspect, print or silently drop a token.
+
+## Other rules
+- A loop's id is 63 random bits, so two loops could share one, with a chance of about 1 in 9 × 10^18 for each pair.

@@ -1,11 +1,142 @@
 // An event loop whose critical sections can mask kinds of event.
+//
+//     token = events.mask(Mask.of([timer]))
+//     …                                       // Timers wait, and other kinds keep flowing.
+//     :restored = events.restore(token) else panic("no inner section is open")
+//
+// The program does its own waiting and I/O. It posts what happens, and handles what `next` returns.
 
 pub module
 
 must be proved
 must only panic explicitly
 
+import clock
+import ./backlog { Backlog }
 import ./mask
+import ./nesting { Nesting, section_of }
 
 pub type Kind = mask.Kind
 pub type Mask = mask.Mask
+pub type Event<T: Owned> = backlog.Event<T>
+pub type Token = nesting.Token
+pub type Outcome = nesting.Outcome
+pub type Refusal = nesting.Refusal
+
+// T is what an event carries. A loop is unique because a copy would accept the original's tokens.
+pub unique type EventLoop<T: Owned> { nesting: Nesting, backlog: Backlog<T> }
+
+// Returns a loop with nothing masked and nothing pending. It draws a random id, by which it tells
+// its own tokens from those of other loops.
+pub fn EventLoop.new() -> EventLoop<T> uses Random.bytes {
+  claim result.current_mask() == Mask.empty() and result.sections().is_empty()
+  claim every kind: Kind { result.pending(kind) == 0 }
+
+  EventLoop { nesting: Nesting.new(clock.random_id(Int.max_value())), backlog: Backlog.new() }
+}
+
+pub fn EventLoop.current_mask(self) -> Mask {
+  // Whatever has happened since a section began, its kinds are masked for as long as it's open.
+  claim every section in @sections() {
+    every kind: Kind {
+      if section.kinds.has(kind) { result.has(kind) }
+    }
+  }
+
+  @nesting.mask
+}
+
+// Returns how many events of a kind have been posted and not yet delivered, masked or not.
+pub fn EventLoop.pending(self, kind: Kind) -> Size {
+  claim result == @waiting(kind).size
+
+  @backlog.count(kind)
+}
+
+// Records that an event has arrived. It waits behind the earlier events of its kind.
+pub fn EventLoop.post(edit self, kind: Kind, take payload: T) {
+  claim @pending(kind) == (old self).pending(kind) + 1
+  claim identical(@waiting(kind)[..(old self).pending(kind)], (old self).waiting(kind))
+  claim @waiting(kind).last() is some(added)
+    and identical(added.payload, old payload)
+    and every other: Kind {
+      every entry in (old self).waiting(other) { entry.arrival < added.arrival }
+    }
+
+  claim every other: Kind {
+    other == kind or identical(@waiting(other), (old self).waiting(other))
+  }
+
+  claim identical(@nesting, old @nesting)
+
+  @backlog.push(kind, payload)
+}
+
+// Delivers the oldest event whose kind isn't masked, or returns none if there isn't one. The mask
+// that counts is the one in force now, and not the one when the event arrived.
+pub fn EventLoop.next(edit self) -> Event<T>? {
+  claim (result is none)
+    == every kind: Kind { @current_mask().has(kind) or (old self).pending(kind) == 0 }
+
+  claim if result is some(event) {
+    not @current_mask().has(event.kind) and @backlog.is_after_popping(old @backlog, event)
+  } else {
+    identical(@backlog, old @backlog)
+  }
+
+  claim if result is some(event) {
+    every kind: Kind {
+      @current_mask().has(kind) or every entry in @waiting(kind) {
+        (old self).waiting(event.kind)[0].arrival <= entry.arrival
+      }
+    }
+  }
+
+  claim identical(@nesting, old @nesting)
+
+  @backlog.pop(@nesting.mask)
+}
+
+// Begins a critical section, and adds `kinds` to the mask.
+pub fn EventLoop.mask(edit self, kinds: Mask) -> Token {
+  claim every kind: Kind {
+    @current_mask().has(kind) == ((old self).current_mask().has(kind) or kinds.has(kind))
+  }
+
+  claim section_of(result).kinds == kinds
+  claim section_of(result).earlier == (old self).current_mask()
+  claim @sections() == (old self).sections() + [section_of(result)]
+  claim identical(@backlog, old @backlog)
+
+  @nesting.enter(kinds)
+}
+
+// Ends the token's section, and sets the mask back to what it was when the token was issued. The
+// events that this releases are then ready for `next`. Unless the token is the innermost one
+// outstanding on this loop, nothing changes, and the outcome holds the token.
+pub fn EventLoop.restore(edit self, take token: Token) -> Outcome {
+  spec own = section_of(old token)
+
+  claim (result is :restored) == ((old self).sections().last() == own)
+  claim if result is :refused(returned, _) {
+    identical(self, old self) and section_of(returned) == own
+  } else {
+    @current_mask() == own.earlier and (old self).sections() == @sections() + [own]
+  }
+
+  // Nothing is left that the same token could restore a second time.
+  claim if result is :restored { not @sections().has(own) }
+  claim identical(@backlog, old @backlog)
+
+  @nesting.restore(token)
+}
+
+// The rest is only for claims. Running code can't get a Section or an Entry.
+pub type Section = nesting.Section
+pub type Entry<T: Owned> = backlog.Entry<T>
+
+// The open sections, outermost first.
+pub spec fn EventLoop.sections(self) -> [Section] { @nesting.sections }
+
+// The pending events of one kind, oldest first.
+pub spec fn EventLoop.waiting(self, kind: Kind) -> [Entry<T>] { @backlog.waiting(kind) }

@@ -1,0 +1,85 @@
+const timer: Kind = 0
+const child_exit: Kind = 1
+const input: Kind = 63
+
+fn drain(edit events: EventLoop<Text>) -> List<Text> {
+  var payloads = List<Text>()
+  while events.next() is some(event) { payloads.push(take event.payload) }
+  payloads
+}
+
+fn finish(edit events: EventLoop<Text>, take token: Token) {
+  :restored = events.restore(token) else panic("the restore was refused")
+}
+
+test "each restore releases only the kinds that its section added" {
+  var events = EventLoop<Text>.new()
+  outer = events.mask(Mask.of([timer]))
+  inner = events.mask(Mask.of([timer, child_exit]))
+  events.post(timer, "tick 1")
+  events.post(child_exit, "exit")
+  events.post(input, "key")
+  events.post(timer, "tick 2")
+  expect drain(edit events) == ["key"]
+  expect events.pending(timer) == 2 and events.pending(child_exit) == 1
+
+  finish(edit events, inner)
+  expect events.current_mask() == Mask.of([timer])
+  expect drain(edit events) == ["exit"]
+
+  finish(edit events, outer)
+  expect events.current_mask() == Mask.empty()
+  expect drain(edit events) == ["tick 1", "tick 2"]
+  expect events.pending(timer) == 0
+}
+
+test "an event that arrived before its kind was masked waits too" {
+  var events = EventLoop<Text>.new()
+  events.post(timer, "tick")
+  expect events.pending(timer) == 1
+  token = events.mask(Mask.all())
+  expect events.next() is none
+  finish(edit events, token)
+  expect events.next() == Event { kind: timer, payload: "tick" }
+}
+
+test "a new event doesn't overtake one that was just released" {
+  var events = EventLoop<Text>.new()
+  token = events.mask(Mask.of([timer]))
+  events.post(timer, "held")
+  finish(edit events, token)
+  events.post(timer, "new")
+  events.post(input, "key")
+  expect drain(edit events) == ["held", "new", "key"]
+}
+
+test "a refused restore releases nothing" {
+  var events = EventLoop<Text>.new()
+  outer = events.mask(Mask.of([timer]))
+  inner = events.mask(Mask.empty())
+  events.post(timer, "tick")
+  :refused(returned, why) = events.restore(outer) else panic("inner is still open")
+  expect "{why}" == "a section inside the token's is still open"
+  expect events.current_mask() == Mask.of([timer]) and drain(edit events) == []
+  finish(edit events, inner)
+  finish(edit events, returned)
+  expect drain(edit events) == ["tick"]
+}
+
+test "two new loops don't accept each other's tokens" {
+  var ours = EventLoop<Text>.new(), theirs = EventLoop<Text>.new()
+  our_token = ours.mask(Mask.of([timer]))
+  their_token = theirs.mask(Mask.of([timer]))
+  :refused(returned, why) = ours.restore(their_token) else panic("the token isn't ours")
+  expect why == :wrong_loop and ours.current_mask() == Mask.of([timer])
+  finish(edit ours, our_token)
+  finish(edit theirs, returned)
+}
+
+unique type Connection { id: Int }
+
+test "an event can carry something that can't be copied" {
+  var events = EventLoop<Connection>.new()
+  events.post(input, Connection { id: 7 })
+  expect events.next() is some(event) and event.payload.id == 7
+}
