@@ -22,6 +22,7 @@ pub type Event<T: Owned> = backlog.Event<T>
 pub type Token = nesting.Token
 pub type Outcome = nesting.Outcome
 pub type Refusal = nesting.Refusal
+pub type WrongLoop = nesting.WrongLoop
 
 // T is what an event carries. A loop is unique because a copy would accept the original's tokens.
 pub unique type EventLoop<T: Owned> { nesting: Nesting, backlog: Backlog<T> }
@@ -129,6 +130,23 @@ pub fn EventLoop.restore(edit self, take token: Token) -> Outcome {
   claim identical(@backlog, old @backlog)
 
   @nesting.restore(token)
+}
+
+// Ends the token's section without unmasking anything, whether or not it's the innermost. Its kinds
+// stay masked until a token from further out is restored, and for good if there is none.
+//
+// It fails if the token is from another loop. The token is used up all the same, and its section
+// stays open on that loop.
+pub fn EventLoop.abandon(edit self, take token: Token) fails WrongLoop {
+  spec own = section_of(old token)
+
+  claim fails == not (old self).sections().has(own)
+  claim if fails { identical(self, old self) }
+  claim @current_mask() == (old self).current_mask()
+  claim @sections() == (old self).sections().filter(section => section != own)
+  claim identical(@backlog, old @backlog)
+
+  @nesting.abandon(token)
 }
 
 // The rest is only for claims. Running code can't get a Section or an Entry.

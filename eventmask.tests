@@ -76,6 +76,35 @@ test "two new loops don't accept each other's tokens" {
   finish(edit theirs, returned)
 }
 
+test "an abandoned section's kinds stay masked until an outer one is restored" {
+  var events = EventLoop<Text>.new()
+  outer = events.mask(Mask.of([timer]))
+  inner = events.mask(Mask.of([input]))
+  events.post(input, "key")
+  events.abandon(inner) catch _ { panic("the token is ours") }
+  expect events.current_mask() == Mask.of([timer, input]) and drain(edit events) == []
+  finish(edit events, outer)
+  expect events.current_mask() == Mask.empty() and drain(edit events) == ["key"]
+}
+
+test "abandoning an outer section doesn't change what an inner token restores" {
+  var events = EventLoop<Text>.new()
+  outer = events.mask(Mask.of([timer]))
+  inner = events.mask(Mask.of([input]))
+  events.abandon(outer) catch _ { panic("the token is ours") }
+  finish(edit events, inner)
+  expect events.current_mask() == Mask.of([timer])
+}
+
+test "abandoning another loop's token fails, and ends no section here" {
+  var ours = EventLoop<Text>.new(), theirs = EventLoop<Text>.new()
+  our_token = ours.mask(Mask.of([timer]))
+  their_token = theirs.mask(Mask.of([timer]))
+  expect ours.abandon(their_token) fails WrongLoop {}
+  finish(edit ours, our_token)
+  expect ours.current_mask() == Mask.empty() and theirs.current_mask() == Mask.of([timer])
+}
+
 unique type Connection { id: Int }
 
 test "an event can carry something that can't be copied" {

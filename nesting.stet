@@ -25,6 +25,12 @@ pub Refusal is Shown {
   }
 }
 
+pub data WrongLoop {}
+
+pub WrongLoop is Shown {
+  fn text(self) -> LogLine { "the abandoned token was issued by another event loop" }
+}
+
 // `sections` has the outermost first.
 pub type Nesting {
   loop_id: Int,
@@ -92,4 +98,18 @@ pub fn Nesting.restore(edit self, take token: Token) -> Outcome {
   _ = @sections.pop()
   @mask = section.earlier
   :restored
+}
+
+// This uses the token up even when it fails, so that there's always a way to be rid of one.
+pub fn Nesting.abandon(edit self, take token: Token) fails WrongLoop {
+  spec own = section_of(old token)
+
+  claim fails == not (old @sections).has(own)
+  claim if fails { identical(self, old self) }
+  claim @mask == old @mask
+  claim @sections == (old @sections).filter(section => section != own)
+
+  Token { hidden } = take token
+  at = @sections.find_last_where(section => section == reveal hidden) else fail WrongLoop {}
+  _ = @sections.remove(at)
 }
