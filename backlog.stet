@@ -89,6 +89,7 @@ fn Backlog.oldest_kind(self, candidates: Mask) -> Kind? {
     if candidates.has(kind) { @occupied.has(kind) }
   }
 
+  claim terminates
   claim if result is some(oldest) { candidates.has(oldest) }
   claim every kind: Kind {
     if candidates.has(kind) {
@@ -99,6 +100,7 @@ fn Backlog.oldest_kind(self, candidates: Mask) -> Kind? {
   var oldest = try candidates.first()
   var rest = candidates.excluding(oldest)
   while rest.first() is some(next) {
+    decreases kind_count - (rest.first() else kind_count)
     invariant candidates.has(oldest)
     invariant every kind: Kind {
       if rest.has(kind) {

@@ -80,6 +80,8 @@ pub fn Mask.first(self) -> Kind? {
 
 // Lists the kinds in ascending order.
 pub fn Mask.kinds(self) -> List<Kind> {
+  claim every kind: Kind { result.has(kind) == @has(kind) }
+
   var kinds = List<Kind>()
   for kind in 0..kind_count {
     if @has(kind) { kinds.push(kind) }
