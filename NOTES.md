@@ -16,3 +16,7 @@
 
 ## Other rules
 - A loop's id is 63 random bits, so two loops could share one, with a chance of about 1 in 9 × 10^18 for each pair.
+- Abandoning a token on the wrong loop still uses it up, so that a program can always be rid of one, even after its loop is gone. The section stays open on the token's own loop, where the tokens outside it can then only be abandoned.
+- Abandoning an outer token doesn't change what the tokens inside it restore.
+- An empty mask, or one that adds nothing new, still opens a section that has to be ended in order.
+- A mask prints as its kinds in ascending order, as in `[0, 2]`.
