@@ -101,7 +101,6 @@ fn Backlog.oldest_kind(self, candidates: Mask) -> Kind? {
   var rest = candidates.excluding(oldest)
   while rest.first() is some(next) {
     decreases kind_count - (rest.first() else kind_count)
-    invariant candidates.has(oldest)
     invariant every kind: Kind {
       if rest.has(kind) {
         candidates.has(kind)

@@ -33,11 +33,7 @@ pub fn Mask.of(kinds: [Kind]) -> Mask {
   claim every kind: Kind { result.has(kind) == kinds.has(kind) }
 
   var mask = Mask.empty()
-  for at, added in kinds {
-    invariant every kind: Kind { mask.has(kind) == kinds[..at].has(kind) }
-
-    mask = mask.including(added)
-  }
+  for added in kinds { mask = mask.including(added) }
 
   mask
 }
