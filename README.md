@@ -50,7 +50,7 @@ A token has to be restored or abandoned on every path, so if a call inside a sec
 `abandon` takes time in proportion to the sections that are open inside the token's. The loop's other calls don't slow down with the number of events or sections. Pending events have no limit but memory.
 
 ## What's proved
-- No event is delivered while its kind is masked, and `next` returns none only if every pending event is masked.
+- No event is delivered while its kind is masked, and `next` returns none only if every pending event is masked. It never panics.
 - No event is lost or delivered twice. `next` delivers the oldest unmasked one, so each kind's come in arrival order, and `pending` counts those that are left.
 - Masking adds exactly the kinds that were asked for, and never unmasks one.
 - A restore is accepted exactly when its token is the loop's innermost outstanding one, and then the mask is what it was when the token was issued. Any other restore changes nothing, and returns the token.

@@ -76,6 +76,7 @@ pub fn EventLoop.post(edit self, kind: Kind, take payload: T) {
 // Delivers the oldest event whose kind isn't masked, or returns none if there isn't one. The mask
 // that counts is the one in force now, and not the one when the event arrived.
 pub fn EventLoop.next(edit self) -> Event<T>? {
+  claim never panics
   claim (result is none)
     == every kind: Kind { @current_mask().has(kind) or (old self).pending(kind) == 0 }
 
