@@ -26,12 +26,16 @@ pub type WrongLoop = nesting.WrongLoop
 
 // T is what an event carries. A loop is unique because a copy would accept the original's tokens.
 pub unique type EventLoop<T: Owned> { nesting: Nesting, backlog: Backlog<T> }
+  claim every method { @id() == (old self).id() }
 
 // Returns a loop with nothing masked and nothing pending. It draws a random id, by which it tells
 // its own tokens from those of other loops.
 pub fn EventLoop.new() -> EventLoop<T> uses Random.bytes {
   claim result.current_mask() == Mask.empty() and result.sections().is_empty()
   claim every kind: Kind { result.pending(kind) == 0 }
+
+  // Only the size of this draw keeps two loops from accepting each other's tokens.
+  claim last clock.random_id(0x7fff_ffff_ffff_ffff) returned drawn and result.id() == drawn
 
   EventLoop { nesting: Nesting.new(clock.random_id(Int.max_value())), backlog: Backlog.new() }
 }
@@ -153,6 +157,9 @@ pub fn EventLoop.abandon(edit self, take token: Token) fails WrongLoop {
 // The rest is only for claims. Running code can't get a Section or an Entry.
 pub type Section = nesting.Section
 pub type Entry<T: Owned> = backlog.Entry<T>
+
+// What tells this loop's tokens from those of other loops.
+pub spec fn EventLoop.id(self) -> Int { @nesting.loop_id }
 
 // The open sections, outermost first.
 pub spec fn EventLoop.sections(self) -> [Section] { @nesting.sections }

@@ -33,7 +33,7 @@ pub WrongLoop is Shown {
 
 // `sections` has the outermost first.
 pub type Nesting {
-  loop_id: Int,
+  pub readonly loop_id: Int,
   issued: Int,
   pub readonly sections: List<Section>,
   pub readonly mask: Mask,
@@ -63,7 +63,7 @@ fn Token.section(self) -> Section { reveal @hidden }
 pub spec fn section_of(token: Token) -> Section { token.section() }
 
 pub fn Nesting.new(loop_id: Int) -> Nesting {
-  claim result.sections.is_empty() and result.mask == Mask.empty()
+  claim result.loop_id == loop_id and result.sections.is_empty() and result.mask == Mask.empty()
 
   Nesting { loop_id, issued: 0, sections: [], mask: Mask.empty() }
 }
