@@ -109,7 +109,7 @@ pub fn EventLoop.mask(edit self, kinds: Mask) -> Token {
     @current_mask().has(kind) == ((old self).current_mask().has(kind) or kinds.has(kind))
   }
 
-  claim section_of(result).kinds == kinds
+  claim section_of(result).loop_id == @id() and section_of(result).kinds == kinds
   claim section_of(result).earlier == (old self).current_mask()
   claim @sections() == (old self).sections() + [section_of(result)]
   claim identical(@backlog, old @backlog)
@@ -130,6 +130,8 @@ pub fn EventLoop.restore(edit self, take token: Token) -> Outcome {
     @current_mask() == own.earlier and (old self).sections() == @sections() + [own]
   }
 
+  claim (result is :refused(_, :wrong_loop)) == (own.loop_id != @id())
+
   // Nothing is left that the same token could restore a second time.
   claim if result is :restored { not @sections().has(own) }
   claim identical(@backlog, old @backlog)
@@ -146,6 +148,7 @@ pub fn EventLoop.abandon(edit self, take token: Token) fails WrongLoop {
   spec own = section_of(old token)
 
   claim fails == not (old self).sections().has(own)
+  claim if own.loop_id != @id() { fails }
   claim if fails { identical(self, old self) }
   claim @current_mask() == (old self).current_mask()
   claim @sections() == (old self).sections().filter(section => section != own)

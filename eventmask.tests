@@ -72,6 +72,7 @@ test "two new loops don't accept each other's tokens" {
   their_token = theirs.mask(Mask.of([timer]))
   :refused(returned, why) = ours.restore(their_token) else panic("the token isn't ours")
   expect why == :wrong_loop and ours.current_mask() == Mask.of([timer])
+  expect "{why}" == "the token was issued by another event loop"
   finish(edit ours, our_token)
   finish(edit theirs, returned)
 }
@@ -112,6 +113,12 @@ test "abandoning another loop's token fails, and ends no section here" {
   expect ours.abandon(their_token) fails WrongLoop {}
   finish(edit ours, our_token)
   expect ours.current_mask() == Mask.empty() and theirs.current_mask() == Mask.of([timer])
+}
+
+test "the failure to abandon another loop's token says why" {
+  var ours = EventLoop<Text>.new(), theirs = EventLoop<Text>.new(), message = ""
+  ours.abandon(theirs.mask(Mask.empty())) catch e { message = "{e}" }
+  expect message == "the abandoned token was issued by another event loop"
 }
 
 unique type Connection { id: Int }

@@ -4,7 +4,12 @@ import ./mask { Kind, Mask }
 
 // `loop_id` and `number` tell a section from every other. `kinds` is what it asked to mask, and
 // `earlier` is the mask from just before it did.
-pub type Section { loop_id: Int, number: Int, pub readonly kinds: Mask, pub readonly earlier: Mask }
+pub type Section {
+  pub readonly loop_id: Int,
+  number: Int,
+  pub readonly kinds: Mask,
+  pub readonly earlier: Mask,
+}
 
 sealed Hidden
 
@@ -89,6 +94,8 @@ pub fn Nesting.restore(edit self, take token: Token) -> Outcome {
   } else {
     @mask == own.earlier and old @sections == @sections + [own]
   }
+
+  claim (result is :refused(_, :wrong_loop)) == (own.loop_id != @loop_id)
 
   section = token.section()
   if section.loop_id != @loop_id { return :refused(token, :wrong_loop) }
