@@ -115,6 +115,47 @@ test "abandoning another loop's token fails, and ends no section here" {
   expect ours.current_mask() == Mask.empty() and theirs.current_mask() == Mask.of([timer])
 }
 
+test "a token abandoned on the wrong loop leaves its section open, so outer ones can't restore" {
+  var ours = EventLoop<Text>.new(), theirs = EventLoop<Text>.new()
+  outer = ours.mask(Mask.of([timer]))
+  middle = ours.mask(Mask.of([child_exit]))
+  inner = ours.mask(Mask.of([input]))
+  ours.post(timer, "tick")
+  ours.post(child_exit, "exit")
+  ours.post(input, "key")
+  expect theirs.abandon(middle) fails WrongLoop {}
+  expect theirs.current_mask() == Mask.empty() and drain(edit ours) == []
+
+  // The section inside it ends as usual.
+  finish(edit ours, inner)
+  expect ours.current_mask() == Mask.of([timer, child_exit]) and drain(edit ours) == ["key"]
+
+  :refused(returned, why) = ours.restore(outer) else panic("middle is still open")
+  expect why == :not_innermost
+  expect ours.abandon(returned) succeeds
+
+  // Later sections work too, though they can't unmask what the other two masked.
+  later = ours.mask(Mask.all())
+  ours.post(input, "another key")
+  finish(edit ours, later)
+  expect ours.current_mask() == Mask.of([timer, child_exit])
+  expect drain(edit ours) == ["another key"]
+  expect ours.pending(timer) == 1 and ours.pending(child_exit) == 1
+}
+
+fn token_of_a_dropped_loop() -> Token {
+  var events = EventLoop<Text>.new()
+  events.mask(Mask.empty())
+}
+
+test "a program can be rid of a token whose loop is gone" {
+  orphan = token_of_a_dropped_loop()
+  var events = EventLoop<Text>.new()
+  :refused(returned, why) = events.restore(orphan) else panic("the token isn't this loop's")
+  expect why == :wrong_loop
+  expect events.abandon(returned) fails WrongLoop {}
+}
+
 test "the failure to abandon another loop's token says why" {
   var ours = EventLoop<Text>.new(), theirs = EventLoop<Text>.new(), message = ""
   ours.abandon(theirs.mask(Mask.empty())) catch e { message = "{e}" }

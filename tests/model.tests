@@ -1,4 +1,4 @@
-// Runs generated steps on the package and on a plain model that was written from the spec.
+// Runs generated steps on two loops, each beside a plain model that was written from the spec.
 
 import eventmask { Event, EventLoop, Kind, Mask, Token }
 
@@ -10,7 +10,7 @@ table Source | kind: Kind {
   input      | 63
 }
 
-// A number picks one of the outstanding tokens.
+// A number picks one of the loop's open sections. The last two hand its token to the other loop.
 type Step =
   | post(Source)
   | next
@@ -19,10 +19,14 @@ type Step =
   | restore(u8)
   | abandon(u8)
   | restore_foreign
+  | restore_on_other(u8)
+  | abandon_on_other(u8)
+
+type Side = left | right
 
 type Model {
   masked: Set<Kind> = Set(),
-  earlier: List<Set<Kind>> = [],  // This has the mask from before each outstanding token.
+  earlier: List<Set<Kind>> = [],  // This has the mask from before each open section.
   pending: List<Event<Int>> = [],
 }
 
@@ -30,24 +34,40 @@ fn Model.next(edit self) -> Event<Int>? {
   @pending.remove(try @pending.find_where(event => not @masked.has(event.kind)))
 }
 
-// The package's loop and its outstanding tokens, outermost first, beside the model.
-unique type Pair { events: EventLoop<Int>, tokens: List<Token>, model: Model }
+// The package's loop and the tokens of its open sections, outermost first, beside the model. A
+// section has no token if that was abandoned on the other loop.
+unique type Pair { events: EventLoop<Int>, tokens: List<Token?>, model: Model }
+
+fn Pair.new() -> Pair {
+  Pair { events: EventLoop.new(), tokens: [], model: Model {} }
+}
+
+fn Pair.put_back(edit self, at: Int, take token: Token) {
+  @forget(at)
+  @tokens.insert(at, token)
+}
+
+fn Pair.forget(edit self, at: Int) {
+  if @tokens.remove(at) is some(_token) { panic("the token was taken out") }
+}
 
 fn Pair.restore(edit self, at: Int) {
   is_innermost = at == @tokens.size - 1
-  match @events.restore(@tokens.remove(at)) {
+  token = @tokens[at].take() else return
+  match @events.restore(token) {
     :restored => {
       if not is_innermost { panic("an outer token was restored") }
       @model.masked = @model.earlier.remove(at)
+      @forget(at)
     }
-    :refused(token, why) => {
+    :refused(returned, why) => {
       if is_innermost or why != :not_innermost { panic("a token was wrongly refused: {why}") }
-      @tokens.insert(at, token)
+      @put_back(at, returned)
     }
   }
 }
 
-fn Pair.take_step(edit self, step: Step, payload: Int) {
+fn Pair.take_step(edit self, step: Step, payload: Int, edit other: EventLoop<Int>) {
   open = @tokens.size
   match step {
     :post(source) => {
@@ -64,31 +84,65 @@ fn Pair.take_step(edit self, step: Step, payload: Int) {
     :restore_innermost => if open > 0 { @restore(open - 1) }
     :restore(pick) => if open > 0 { @restore(Int(pick) % open) }
     :abandon(pick) => if open > 0 {
-      @events.abandon(@tokens.remove(Int(pick) % open)) catch _ { panic("the token is ours") }
-      _ = @model.earlier.remove(Int(pick) % open)
+      at = Int(pick) % open
+      token = @tokens[at].take() else return
+      @events.abandon(token) catch _ { panic("the token is ours") }
+      _ = @model.earlier.remove(at)
+      @forget(at)
     }
     :restore_foreign => {
-      var other = EventLoop<Int>.new()
-      foreign = other.mask(Mask.empty())
+      var fresh = EventLoop<Int>.new()
+      foreign = fresh.mask(Mask.empty())
       :refused(token, :wrong_loop) = @events.restore(foreign) else panic("the token isn't ours")
-      :restored = other.restore(token) else panic("a refused token still works on its own loop")
+      :restored = fresh.restore(token) else panic("a refused token still works on its own loop")
+    }
+    :restore_on_other(pick) => if open > 0 {
+      at = Int(pick) % open
+      token = @tokens[at].take() else return
+      :refused(returned, :wrong_loop) = other.restore(token) else panic("the token isn't theirs")
+      @put_back(at, returned)
+    }
+    :abandon_on_other(pick) => if open > 0 {
+      token = @tokens[Int(pick) % open].take() else return
+      other.abandon(token) catch _ { return }
+      panic("the other loop accepted the token")
     }
   }
 }
 
-test "the loop agrees with a plain model" (steps: List<Step>) {
-  var pair = Pair { events: EventLoop.new(), tokens: [], model: Model {} }
+fn Pair.expect_agreement(self) {
+  expect @events.current_mask().kinds() == @model.masked.keys().sorted()
+  for source in Source.all {
+    expect @events.pending(source.kind) == @model.pending.count(event => event.kind == source.kind)
+  }
+}
+
+// Only a section with no token can have kept the ones outside it from being restored.
+fn Pair.abandon_the_rest(take self) {
+  var events = take @events, tokens = take @tokens
+  if tokens.pop() is some(some(_token)) { panic("the innermost section should have ended") }
+  for slot in take tokens {
+    token = take slot else continue
+    events.abandon(token) catch _ { panic("the token is ours") }
+  }
+}
+
+test "two loops agree with a plain model" (steps: List<(Side, Step)>) {
+  var left = Pair.new(), right = Pair.new()
 
   // Every run ends by unwinding its sections, and taking all that they held back.
   ending = List.filled(steps.size, Step.restore_innermost) + List.filled(steps.size + 1, Step.next)
-  for at, step in steps + ending {
-    pair.take_step(step, at)
-    expect pair.events.current_mask().kinds() == pair.model.masked.keys().sorted()
-    for source in Source.all {
-      expected = pair.model.pending.count(event => event.kind == source.kind)
-      expect pair.events.pending(source.kind) == expected
+  endings = ending.flat_map(step => [(Side.left, step), (Side.right, step)])
+  for at, (side, step) in steps + endings {
+    match side {
+      :left => left.take_step(step, at, edit right.events)
+      :right => right.take_step(step, at, edit left.events)
     }
+
+    left.expect_agreement()
+    right.expect_agreement()
   }
 
-  for _token in take pair.tokens { panic("every section has ended") }
+  left.abandon_the_rest()
+  right.abandon_the_rest()
 }
