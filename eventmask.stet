@@ -12,6 +12,7 @@ must be proved
 must only panic explicitly
 
 import clock
+import cost
 import ./backlog { Backlog }
 import ./mask
 import ./nesting { Nesting, section_of }
@@ -48,12 +49,16 @@ pub fn EventLoop.current_mask(self) -> Mask {
     }
   }
 
+  // Steps count loops and bulk copies, so a call that takes none does a fixed amount of work.
+  claim cost.steps() == 0
+
   @nesting.mask
 }
 
 // Returns how many events of a kind have been posted and not yet delivered, masked or not.
 pub fn EventLoop.pending(self, kind: Kind) -> Size {
   claim result == @waiting(kind).size
+  claim cost.steps() == 0
 
   @backlog.count(kind)
 }
@@ -73,6 +78,7 @@ pub fn EventLoop.post(edit self, kind: Kind, take payload: T) {
   }
 
   claim identical(@nesting, old @nesting)
+  claim cost.steps() == 0
 
   @backlog.push(kind, payload)
 }
@@ -100,6 +106,9 @@ pub fn EventLoop.next(edit self) -> Event<T>? {
 
   claim identical(@nesting, old @nesting)
 
+  // It looks at each kind at most once, however many events are pending.
+  claim cost.steps() <= 64
+
   @backlog.pop(@nesting.mask)
 }
 
@@ -113,6 +122,7 @@ pub fn EventLoop.mask(edit self, kinds: Mask) -> Token {
   claim section_of(result).earlier == (old self).current_mask()
   claim @sections() == (old self).sections() + [section_of(result)]
   claim identical(@backlog, old @backlog)
+  claim cost.steps() == 0
 
   @nesting.enter(kinds)
 }
@@ -135,6 +145,7 @@ pub fn EventLoop.restore(edit self, take token: Token) -> Outcome {
   // Nothing is left that the same token could restore a second time.
   claim if result is :restored { not @sections().has(own) }
   claim identical(@backlog, old @backlog)
+  claim cost.steps() == 0
 
   @nesting.restore(token)
 }
@@ -153,6 +164,12 @@ pub fn EventLoop.abandon(edit self, take token: Token) fails WrongLoop {
   claim @current_mask() == (old self).current_mask()
   claim @sections() == (old self).sections().filter(section => section != own)
   claim identical(@backlog, old @backlog)
+
+  // It only works through the sections inside the token's, and through none for another loop's.
+  claim if own.loop_id != @id() { cost.steps() == 0 }
+  claim every at, section in (old self).sections() {
+    if section == own { cost.steps() <= 3 * ((old self).sections().size - at) }
+  }
 
   @nesting.abandon(token)
 }

@@ -117,6 +117,9 @@ pub fn Nesting.abandon(edit self, take token: Token) fails WrongLoop {
   claim @sections == (old @sections).filter(section => section != own)
 
   Token { hidden } = take token
+
+  // The search would fail for another loop's token too, but only after looking at every section.
+  if reveal hidden.loop_id != @loop_id { fail WrongLoop {} }
   at = @sections.find_last_where(section => section == reveal hidden) else fail WrongLoop {}
   _ = @sections.remove(at)
 }
