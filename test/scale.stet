@@ -1,54 +1,119 @@
-// Runs a large backlog and a deep nesting through the package, and prints how long each took.
+// Runs ever larger backlogs and deeper nestings through the package, up to a million, and fails if
+// a call slows down. It compares each call with itself, so the machine's speed doesn't matter.
 
 import eventmask { EventLoop, Kind, Mask, Token }
 
-const count = 1_000_000
+const smallest = 5_000
+const batch_size = 1_000
 const flowing: Kind = 63
 
-fn timed(what: Str, work: fn()) {
-  start = Clock.monotonic()
-  work()
-  Console.print("{what}: {Clock.monotonic() - start}")
+// At a million, a call that works through the events or the sections would be 200 times slower.
+const allowed_slowdown = 10
+
+// The clock is too coarse to take a ratio with less than this.
+const shortest_time = 5us
+
+// What a batch of each call took, in its best round.
+type Timings { best: Map<Text, Duration> = Map() }
+
+// Goes by the median batch, so that a busy machine's pauses don't count.
+fn Timings.time(edit self, what: Str, count: Int, call: fn(Int)) {
+  var batches = List<Duration>()
+  for first in 0..count by batch_size {
+    start = Clock.monotonic()
+    for n in first..first + batch_size { call(n) }
+    batches.push(Clock.monotonic() - start)
+  }
+
+  median = batches.sorted()[batches.size / 2]
+  @best[what] = min(median, @best.get(what) else median)
 }
 
-fn hold_and_release() {
+fn hold_and_release(edit timings: Timings, count: Int) {
   var events = EventLoop<Int>.new()
   token = events.mask(Mask.all().excluding(flowing))
-  timed("hold a million events of 63 kinds", () => {
-    for n in 0..count { events.post(n % flowing, n) }
+  timings.time("hold an event of one of 63 kinds", count, n => events.post(n % flowing, n))
+  timings.time("deliver an event past them", count, n => {
+    events.post(flowing, n)
+    if events.next()?.payload != n { panic("the unmasked kind was held up") }
   })
 
-  timed("deliver a million events past them", () => {
-    for n in 0..count {
-      events.post(flowing, n)
-      if events.next()?.payload != n { panic("the unmasked kind was held up") }
-    }
+  timings.time("find that nothing is ready", count, n => {
+    if events.next() is not none { panic("a masked event was delivered") }
+    if events.pending(n % flowing) < count / flowing { panic("a held event isn't counted") }
   })
 
   :restored = events.restore(token) else panic("no inner section is open")
-  timed("deliver the held events", () => {
-    for n in 0..count {
-      if events.next()?.payload != n { panic("event {n} was out of order") }
-    }
+  timings.time("open and restore a section over the backlog", count, _ => {
+    :restored = events.restore(events.mask(Mask.all())) else panic("it's the only section")
+  })
+
+  timings.time("deliver a held event", count, n => {
+    if events.next()?.payload != n { panic("event {n} was out of order") }
   })
 
   if events.next() is not none { panic("an event was delivered twice") }
 }
 
-fn nest_and_unwind() {
-  var events = EventLoop<Int>.new(), tokens = List<Token>()
-  for depth in 0..count { tokens.push(events.mask(Mask.of([depth * 64 / count]))) }
+fn nest_and_unwind(edit timings: Timings, count: Int) {
+  var events = EventLoop<Int>.new(), other = EventLoop<Int>.new(), tokens = List<Token>()
+  timings.time("open a nested section", count, depth => {
+    tokens.push(events.mask(Mask.of([depth * 64 / count])))
+  })
+
   if events.current_mask() != Mask.all() { panic("a kind wasn't masked") }
 
-  tokens.reverse()
-  for token in take tokens {
-    :restored = events.restore(token) else panic("the innermost token was refused")
-  }
+  timings.time("refuse an early restore, and abandon its token", count, _ => {
+    outer = events.mask(Mask.empty())
+    inner = events.mask(Mask.empty())
+    :refused(returned, :not_innermost) = events.restore(outer) else panic("inner is still open")
+    events.abandon(returned) catch _ { panic("the token is ours") }
+    :restored = events.restore(inner) else panic("the innermost token was refused")
+  })
 
+  timings.time("refuse another loop's token", count, _ => {
+    foreign = other.mask(Mask.empty())
+    :refused(returned, :wrong_loop) = events.restore(foreign) else panic("the token isn't ours")
+    events.abandon(returned) catch _ { return }
+    panic("another loop's token was abandoned")
+  })
+
+  timings.time("restore a nested section", count, _ => {
+    token = tokens.pop() else panic("each section has a token")
+    :restored = events.restore(token) else panic("the innermost token was refused")
+  })
+
+  for _token in take tokens { panic("every section has ended") }
   if events.current_mask() != Mask.empty() { panic("a kind was left masked") }
 }
 
-fn main() {
-  hold_and_release()
-  timed("open and restore a million nested sections", nest_and_unwind)
+// A call's batches can all fall within one slow millisecond, so there are several rounds.
+fn measure(count: Int) -> Timings {
+  var timings = Timings {}
+  for _ in 0..3 {
+    hold_and_release(edit timings, count)
+    nest_and_unwind(edit timings, count)
+  }
+
+  for what, time in timings.best {
+    Console.print("{what}, {count} times: {time} for each {batch_size}")
+  }
+
+  timings
+}
+
+fn main() -> u8 {
+  baseline = measure(smallest)
+
+  // The size in between stops a slow package early, where a million could take hours.
+  for count in [100_000, 1_000_000] {
+    for what, time in measure(count).best {
+      if time > max(baseline.best[what], shortest_time) * allowed_slowdown {
+        Log.line("{what}: {time} at {count}, up from {baseline.best[what]} at {smallest}")
+        return 1
+      }
+    }
+  }
+
+  0
 }
