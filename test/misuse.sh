@@ -1,34 +1,32 @@
 #!/bin/sh
 # Each misuse of a token has to stop a caller's program from building, and for the right reason.
 set -e
+. test/new_caller.inc
 
-mkdir -p tmp/misuse
 restore=':restored = events.restore(token) else panic("refused")'
 
 # Builds a program that opens a section, and then runs the given lines.
 build() {
   {
-    echo 'import eventmask { EventLoop, Mask, Token }'
+    echo 'import local/eventmask { EventLoop, Mask, Token }'
     echo 'fn main() {'
     printf '  %s\n' 'var events = EventLoop<Int>.new()' 'token = events.mask(Mask.all())' "$@"
     echo '}'
-  } > tmp/misuse/main.stet
-  stet build tmp/misuse/main.stet --dev -o tmp/misuse/main > tmp/misuse/log 2>&1
+  } > src/main.stet
+  stet build --dev -o program > log 2>&1
 }
 
 # Takes what the misuse is, the compiler's error code, and the lines.
 refused() {
   misuse=$1 code=$2
   shift 2
-  if build "$@" || ! grep -q "error: $code:" tmp/misuse/log; then
-    echo "$misuse wasn't refused with $code"
-    cat tmp/misuse/log
-    exit 1
+  if build "$@" || ! grep -q "error: $code:" log; then
+    fail "$misuse wasn't refused with $code"
   fi
 }
 
-build "$restore" || { cat tmp/misuse/log; exit 1; }
-tmp/misuse/main
+build "$restore" || fail "a proper use didn't build"
+./program
 
 refused 'dropping a token' not-finished '_ = events.next()'
 refused 'returning early' not-finished 'if events.pending(0) == 0 { return }' "$restore"
