@@ -109,9 +109,15 @@ fn Backlog.oldest_kind(self, candidates: Mask) -> Kind? {
       }
     }
 
-    if @queues[next][0].arrival < @queues[oldest][0].arrival { oldest = next }
+    if @first_arrival(next) < @first_arrival(oldest) { oldest = next }
     rest = rest.excluding(next)
   }
 
   oldest
+}
+
+// The panic is written out because a user's release doesn't take this package's claims as given,
+// and would refuse a plain `[0]`. `EventLoop.next` is proved never to reach it.
+fn Backlog.first_arrival(self, kind: Kind) -> Int {
+  @queues[kind].first()?.arrival else panic("an occupied kind has an event")
 }
