@@ -1,5 +1,6 @@
 // The events that have arrived and haven't been delivered yet.
 
+import ./counter
 import ./mask { Kind, Mask, kind_count }
 
 // `arrival` counts the events that came before this one, of any kind.
@@ -48,7 +49,7 @@ pub fn Backlog.push(edit self, kind: Kind, take payload: T) {
 
   @queues[kind].push_back(Entry { arrival: @arrivals, payload })
   @occupied = @occupied.including(kind)
-  @arrivals += 1
+  @arrivals = counter.next(@arrivals)
 }
 
 // Removes and returns the oldest event whose kind isn't in `skipped`.

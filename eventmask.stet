@@ -14,6 +14,7 @@ must only panic explicitly
 import clock
 import cost
 import ./backlog { Backlog }
+import ./counter
 import ./mask
 import ./nesting { Nesting, section_of }
 
@@ -42,6 +43,8 @@ pub fn EventLoop.new() -> EventLoop<T> uses Random.bytes {
 }
 
 pub fn EventLoop.current_mask(self) -> Mask {
+  claim never panics
+
   // Whatever has happened since a section began, its kinds are masked for as long as it's open.
   claim every section in @sections() {
     every kind: Kind {
@@ -57,6 +60,7 @@ pub fn EventLoop.current_mask(self) -> Mask {
 
 // Returns how many events of a kind have been posted and not yet delivered, masked or not.
 pub fn EventLoop.pending(self, kind: Kind) -> Size {
+  claim never panics
   claim result == @waiting(kind).size
   claim cost.steps() == 0
 
@@ -65,6 +69,7 @@ pub fn EventLoop.pending(self, kind: Kind) -> Size {
 
 // Records that an event has arrived. It waits behind the earlier events of its kind.
 pub fn EventLoop.post(edit self, kind: Kind, take payload: T) {
+  claim never panics except [counter.next]
   claim @pending(kind) == (old self).pending(kind) + 1
   claim identical(@waiting(kind)[..(old self).pending(kind)], (old self).waiting(kind))
   claim @waiting(kind).last() is some(added)
@@ -114,6 +119,7 @@ pub fn EventLoop.next(edit self) -> Event<T>? {
 
 // Begins a critical section, and adds `kinds` to the mask.
 pub fn EventLoop.mask(edit self, kinds: Mask) -> Token {
+  claim never panics except [counter.next]
   claim every kind: Kind {
     @current_mask().has(kind) == ((old self).current_mask().has(kind) or kinds.has(kind))
   }
@@ -133,6 +139,7 @@ pub fn EventLoop.mask(edit self, kinds: Mask) -> Token {
 pub fn EventLoop.restore(edit self, take token: Token) -> Outcome {
   spec own = section_of(old token)
 
+  claim never panics
   claim (result is :restored) == ((old self).sections().last() == own)
   claim if result is :refused(returned, _) {
     identical(self, old self) and section_of(returned) == own
@@ -158,6 +165,7 @@ pub fn EventLoop.restore(edit self, take token: Token) -> Outcome {
 pub fn EventLoop.abandon(edit self, take token: Token) fails WrongLoop {
   spec own = section_of(old token)
 
+  claim never panics
   claim fails == not (old self).sections().has(own)
   claim if own.loop_id != @id() { fails }
   claim if fails { identical(self, old self) }

@@ -1,5 +1,6 @@
 // The open critical sections of one loop, the mask that they make, and their tokens.
 
+import ./counter
 import ./mask { Kind, Mask }
 
 // `loop_id` and `number` tell a section from every other. `kinds` is what it asked to mask, and
@@ -79,7 +80,7 @@ pub fn Nesting.enter(edit self, kinds: Mask) -> Token {
   claim @sections == old @sections + [section_of(result)]
 
   section = Section { loop_id: @loop_id, number: @issued, kinds, earlier: @mask }
-  @issued += 1
+  @issued = counter.next(@issued)
   @sections.push(section)
   @mask = @mask.union(kinds)
   Token { hidden: Hidden(section) }
