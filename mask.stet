@@ -77,6 +77,7 @@ pub fn Mask.first(self) -> Kind? {
 // Lists the kinds in ascending order.
 pub fn Mask.kinds(self) -> List<Kind> {
   claim every kind: Kind { result.has(kind) == @has(kind) }
+  claim every i in 1..result.size { result[i - 1] < result[i] }
 
   var kinds = List<Kind>()
   for kind in 0..kind_count {
@@ -84,4 +85,9 @@ pub fn Mask.kinds(self) -> List<Kind> {
   }
 
   kinds
+}
+
+// The other claims say which kinds a mask has, and this says that there's nothing more to a mask.
+pub proof fn equal_by_kinds(a: Mask, b: Mask) {
+  claim (a == b) == every kind: Kind { a.has(kind) == b.has(kind) }
 }
