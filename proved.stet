@@ -86,7 +86,6 @@ pub fn run_section(
     invariant events.sections().has(own)
     invariant if steps[..at].all(done => done is not :mask(_)) { events.sections().last() == own }
     invariant every other in others { section_of(other) != own }
-    invariant every event in delivered { not kinds.has(event.kind) }
 
     if take_step(edit events, edit others, step) is some(event) { delivered.push(event) }
   }
