@@ -5,10 +5,13 @@ set -e
 
 restore=':restored = events.restore(token) else panic("refused")'
 
-# Builds a program that opens a section, and then runs the given lines.
+top=''
+
+# Builds a program that opens a section, and then runs the given lines. $top goes above its main.
 build() {
   {
     echo 'import local/eventmask { EventLoop, Mask, Token }'
+    echo "$top"
     echo 'fn main() {'
     printf '  %s\n' 'var events = EventLoop<Int>.new()' 'token = events.mask(Mask.all())' "$@"
     echo '}'
@@ -30,6 +33,9 @@ build "$restore" || fail "a proper use didn't build"
 
 refused 'dropping a token' not-finished '_ = events.next()'
 refused 'returning early' not-finished 'if events.pending(0) == 0 { return }' "$restore"
+refused 'overwriting a token' not-finished \
+  'var slot = token' 'slot = events.mask(Mask.all())' 'events.abandon(slot) catch _ {}'
+refused 'dropping a list of tokens' not-finished 'var tokens = List<Token>()' 'tokens.push(token)'
 refused 'ignoring an outcome' not-finished '_ = events.restore(token)'
 refused 'dropping a refused token' not-finished \
   'match events.restore(token) { :restored => {}; :refused(_, _) => {} }'
@@ -45,3 +51,23 @@ refused 'reading a token' private-field '_ = token.hidden' "$restore"
 refused 'asking for its section' not-public '_ = token.section()' "$restore"
 refused 'comparing tokens' not-comparable '_ = token == token' "$restore"
 refused 'printing a token' not-printable 'Console.print("{token}")' "$restore"
+refused 'reaching into a loop' private-field '_ = events.nesting' "$restore"
+refused "listing a loop's sections" proof-only-function '_ = events.sections()' "$restore"
+refused "asking for a loop's id" proof-only-function '_ = events.id()' "$restore"
+
+top='type Oops {}'
+refused 'failing inside a section' not-finished \
+  'if events.pending(0) == 0 { fail Oops {} }' "$restore"
+
+top='import json'
+refused 'encoding a token' unmet-trait 'Console.print(json.encode(token))' "$restore"
+
+# Whoever can choose a loop's id can issue tokens that look like another loop's.
+top='import local/eventmask/nesting'
+refused 'choosing an id' not-listed '_ = nesting.Nesting.new(1)' "$restore"
+
+# A debug print does build, so it mustn't show what the token holds.
+top=''
+build 'trace(token)' "$restore" || fail "tracing a token didn't build"
+./program > log 2>&1
+[ "$(cat log)" = 'token = Token { .. }' ] || fail 'tracing a token showed:'
