@@ -47,20 +47,29 @@ Make a `Mask` with `Mask.of(kinds)`, `Mask.empty()` or `Mask.all()`. It has `has
 
 A token has to be restored or abandoned on every path, so if a call inside a section can fail, catch the failure and end the section before you pass it on.
 
-`abandon` takes time in proportion to the sections that are open inside the token's. The loop's other calls don't slow down with the number of events or sections. Pending events have no limit but memory.
+`abandon` takes time in proportion to the sections that are open inside the token's. The loop's other calls don't slow down with the number of events or sections, except that a `post` or a `mask` now and then has to move them to a larger piece of memory. Pending events have no limit but memory.
 
 ## What's proved
-- No event is delivered while its kind is masked, and `next` returns none only if every pending event is masked. It never panics.
-- No event is lost or delivered twice. `next` delivers the oldest unmasked one, so each kind's come in arrival order, and `pending` counts those that are left.
+- No event is delivered while its kind is masked, and `next` returns none only if every pending event is masked.
+- `next` delivers the oldest unmasked event, and `pending` counts those that are left. Over any run of calls, no event is lost or delivered twice, and each kind's come in arrival order.
 - Masking adds exactly the kinds that were asked for, and never unmasks one.
-- A restore is accepted exactly when its token is the loop's innermost outstanding one, and then the mask is what it was when the token was issued. Any other restore changes nothing, and returns the token.
-- Abandoning a token ends its own section and no other, and changes neither the mask nor the events.
-- A section's kinds stay masked for as long as it's open, whatever other sections do.
-- `Mask.of`, `empty`, `all` and the set operations give exactly the kinds that they should.
+- A restore is accepted exactly when its token's section is the loop's innermost open one, and then the mask is what it was when the token was issued, whatever calls came between. Any other restore changes nothing, and returns the token. It says `:wrong_loop` exactly when the token is another loop's.
+- Abandoning a token ends its own section and no other, and changes neither the mask nor the events. With another loop's token, it fails and changes nothing.
+- A section's kinds stay masked for as long as it's open, whatever is done with other tokens.
+- A loop's id is a random draw from 2^63 − 1 numbers, and never changes.
+- No call on a loop panics, except that `post` and `mask` may when they add one to a count (see below).
+- The work that a call does has a fixed limit, however many events and sections there are. For `abandon`, it grows only with the sections inside the token's.
+- `Mask.of`, `empty`, `all` and the set operations give exactly the kinds that they should. `first` gives the lowest, `kinds` lists them in ascending order, and two masks are equal exactly when they have the same kinds.
 
-The proofs are checked for events that carry an Int. They tell loops apart by their ids, and that two loops get different ids is a matter of chance (NOTES.md).
+Where the proofs stop:
+- They're checked for events that carry an Int, and assume that memory doesn't run out.
+- They tell loops apart by their ids. That two loops get different ids is a matter of chance (NOTES.md), and needs real random numbers, so a test that fakes `Random` mustn't give two loops the same bytes.
+- Work is counted in Stet's steps, which aren't time, and leave out the growth of a list.
 
 ## What's checked in other ways
-- The compiler refuses a program that forges, copies, inspects, prints or drops a token, or uses one twice. test/misuse.sh tries each. A panic inside a section does lose its token, and leaves the section open.
-- The reason that a refusal gives, and how a mask prints, are only tested. The whole loop is also compared with a plain model on generated steps, and run with a million events and a million nested sections.
+- The compiler refuses a program that forges, copies, inspects, prints or drops a token, or uses one twice. test/misuse.sh tries each, from a program that has added the package. The debug print `trace` does take a token, and shows nothing that's in it. A panic inside a section loses its token, and leaves the section open.
+- The wording of refusals and failures, and how a mask prints, are only tested. So is what becomes of the outer tokens once one is abandoned on the wrong loop.
+- Two loops that hand each other their tokens are compared with a plain model, on generated steps.
+- Real time is only tested. test/scale.stet fails if a call typically takes over ten times as long with a million events or sections as with 5,000.
+- test/readme.sh builds and runs the example above, and test/release.sh releases a program that makes every call.
 - The counts of events posted and tokens issued are checked at run time, and panic rather than wrap after 2^63 − 1.
