@@ -58,18 +58,16 @@ A token has to be restored or abandoned on every path, so if a call inside a sec
 - A section's kinds stay masked for as long as it's open, whatever is done with other tokens.
 - A loop's id is a random draw from 2^63 − 1 numbers, and never changes.
 - No call on a loop panics, except that `post` and `mask` may when they add one to a count (see below).
-- The work that a call does has a fixed limit, however many events and sections there are. For `abandon`, it grows only with the sections inside the token's.
 - `Mask.of`, `empty`, `all` and the set operations give exactly the kinds that they should. `first` gives the lowest, `kinds` lists them in ascending order, and two masks are equal exactly when they have the same kinds.
 
 Where the proofs stop:
 - They're checked for events that carry an Int, and assume that memory doesn't run out.
 - They tell loops apart by their ids. That two loops get different ids is a matter of chance (NOTES.md), and needs real random numbers, so a test that fakes `Random` mustn't give two loops the same bytes.
-- Work is counted in Stet's steps, which aren't time, and leave out the growth of a list.
 
 ## What's checked in other ways
 - The compiler refuses a program that forges, copies, inspects, prints or drops a token, or uses one twice. test/misuse.sh tries each, from a program that has added the package. The debug print `trace` does take a token, and shows nothing that's in it. A panic inside a section loses its token, and leaves the section open.
 - The wording of refusals and failures, and how a mask prints, are only tested. So is what becomes of the outer tokens once one is abandoned on the wrong loop.
 - Two loops that hand each other their tokens are compared with a plain model, on generated steps.
-- Real time is only tested. test/scale.stet fails if a call typically takes over ten times as long with a million events or sections as with 5,000.
+- Speed is only tested. test/scale.stet fails if a call typically takes over ten times as long with a million events or sections as with 5,000.
 - test/readme.sh builds and runs the example above, and test/release.sh releases a program that makes every call.
 - The counts of events posted and tokens issued are checked at run time, and panic rather than wrap after 2^63 − 1.

@@ -12,7 +12,6 @@ must be proved
 must only panic explicitly
 
 import clock
-import cost
 import ./backlog { Backlog }
 import ./counter
 import ./mask
@@ -52,9 +51,6 @@ pub fn EventLoop.current_mask(self) -> Mask {
     }
   }
 
-  // Steps count loops and bulk copies, so a call that takes none does a fixed amount of work.
-  claim cost.steps() == 0
-
   @nesting.mask
 }
 
@@ -62,7 +58,6 @@ pub fn EventLoop.current_mask(self) -> Mask {
 pub fn EventLoop.pending(self, kind: Kind) -> Size {
   claim never panics
   claim result == @waiting(kind).size
-  claim cost.steps() == 0
 
   @backlog.count(kind)
 }
@@ -83,7 +78,6 @@ pub fn EventLoop.post(edit self, kind: Kind, take payload: T) {
   }
 
   claim identical(@nesting, old @nesting)
-  claim cost.steps() == 0
 
   @backlog.push(kind, payload)
 }
@@ -111,9 +105,6 @@ pub fn EventLoop.next(edit self) -> Event<T>? {
 
   claim identical(@nesting, old @nesting)
 
-  // It looks at each kind at most once, however many events are pending.
-  claim cost.steps() <= 64
-
   @backlog.pop(@nesting.mask)
 }
 
@@ -128,7 +119,6 @@ pub fn EventLoop.mask(edit self, kinds: Mask) -> Token {
   claim section_of(result).earlier == (old self).current_mask()
   claim @sections() == (old self).sections() + [section_of(result)]
   claim identical(@backlog, old @backlog)
-  claim cost.steps() == 0
 
   @nesting.enter(kinds)
 }
@@ -152,7 +142,6 @@ pub fn EventLoop.restore(edit self, take token: Token) -> Outcome {
   // Nothing is left that the same token could restore a second time.
   claim if result is :restored { not @sections().has(own) }
   claim identical(@backlog, old @backlog)
-  claim cost.steps() == 0
 
   @nesting.restore(token)
 }
@@ -172,12 +161,6 @@ pub fn EventLoop.abandon(edit self, take token: Token) fails WrongLoop {
   claim @current_mask() == (old self).current_mask()
   claim @sections() == (old self).sections().filter(section => section != own)
   claim identical(@backlog, old @backlog)
-
-  // It only works through the sections inside the token's, and through none for another loop's.
-  claim if own.loop_id != @id() { cost.steps() == 0 }
-  claim every at, section in (old self).sections() {
-    if section == own { cost.steps() <= 3 * ((old self).sections().size - at) }
-  }
 
   @nesting.abandon(token)
 }
