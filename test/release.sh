@@ -27,3 +27,17 @@ END
 stet release > log 2>&1 || fail "the program couldn't be released"
 out/main > log
 [ "$(cat log)" = "$(printf '[1, 2] 2 false true 1\n7\n8')" ] || fail "it printed something else:"
+
+cat > src/main.stet <<'END'
+must terminate
+
+import local/eventmask { EventLoop }
+
+fn main() {
+  var events = EventLoop<Int>.new()
+  events.post(0, 7)
+  if events.next() is some(event) { Console.print("{event.payload}") }
+}
+END
+
+stet release > log 2>&1 || fail "a program that must terminate couldn't be released"
