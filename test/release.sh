@@ -1,10 +1,11 @@
 #!/bin/sh
-# A program that makes every call has to be releasable. Its release proves the package's guards
-# again, without the package's claims, so it can fail though `stet prove` passes here.
+# A program that makes every call has to be releasable, with or without `must` lines. Its release
+# checks the package's guards and loops again, without the package's claims, so it can fail though
+# `stet prove` passes here.
 set -e
 . test/new_caller.inc
 
-cat > src/main.stet <<'END'
+program=$(cat <<'END'
 import local/eventmask { EventLoop, Mask }
 
 unique type Connection { id: Int }
@@ -20,24 +21,20 @@ fn main() {
 
   mask = events.current_mask()
   Console.print("{mask} {mask.kinds().size} {mask.has(63)} {mask.first() == 1} {events.pending(0)}")
-  while events.next() is some(event) { Console.print("{event.payload.id}") }
+  for _ in 0..3 {
+    if events.next() is some(event) { Console.print("{event.payload.id}") }
+  }
 }
 END
+)
 
-stet release > log 2>&1 || fail "the program couldn't be released"
-out/main > log
-[ "$(cat log)" = "$(printf '[1, 2] 2 false true 1\n7\n8')" ] || fail "it printed something else:"
-
-cat > src/main.stet <<'END'
-must terminate
-
-import local/eventmask { EventLoop }
-
-fn main() {
-  var events = EventLoop<Int>.new()
-  events.post(0, 7)
-  if events.next() is some(event) { Console.print("{event.payload}") }
+# Takes the lines that go above the program.
+release_with() {
+  printf '%s\n' "$@" "$program" > src/main.stet
+  stet release > log 2>&1 || fail "the program couldn't be released with: $*"
+  out/main > log
+  [ "$(cat log)" = "$(printf '[1, 2] 2 false true 1\n7\n8')" ] || fail "it printed something else:"
 }
-END
 
-stet release > log 2>&1 || fail "a program that must terminate couldn't be released"
+release_with '// No must line.'
+release_with 'must be proved' 'must only panic explicitly' 'must terminate'
