@@ -100,16 +100,18 @@ fn Backlog.oldest_kind(self, candidates: Mask) -> Kind? {
 
   var oldest = try candidates.first()
   var rest = candidates.excluding(oldest)
-  while rest.first() is some(next) {
-    decreases kind_count - (rest.first() else kind_count)
+
+  // This isn't a `while`, because a user's release has to see that it ends without Mask's claims.
+  for round in 0..kind_count {
     invariant every kind: Kind {
       if rest.has(kind) {
-        candidates.has(kind)
+        candidates.has(kind) and kind >= round
       } else {
         not candidates.has(kind) or @waiting(oldest)[0].arrival <= @waiting(kind)[0].arrival
       }
     }
 
+    next = rest.first() else break
     if @first_arrival(next) < @first_arrival(oldest) { oldest = next }
     rest = rest.excluding(next)
   }
