@@ -87,12 +87,26 @@ fn nest_and_unwind(edit timings: Timings, count: Int) {
   if events.current_mask() != Mask.empty() { panic("a kind was left masked") }
 }
 
+fn abandon_oldest_first(edit timings: Timings, count: Int) {
+  var events = EventLoop<Int>.new(), tokens = List<Token?>()
+  for _ in 0..count { tokens.push(events.mask(Mask.all())) }
+  timings.time("abandon the outermost section", count, n => {
+    token = tokens[n].take() else panic("each section is abandoned once")
+    events.abandon(token) catch _ { panic("the token is ours") }
+  })
+
+  for slot in take tokens {
+    if take slot is some(_token) { panic("every section has ended") }
+  }
+}
+
 // A call's batches can all fall within one slow millisecond, so there are several rounds.
 fn measure(count: Int) -> Timings {
   var timings = Timings {}
   for _ in 0..3 {
     hold_and_release(edit timings, count)
     nest_and_unwind(edit timings, count)
+    abandon_oldest_first(edit timings, count)
   }
 
   for what, time in timings.best {
