@@ -87,17 +87,38 @@ fn nest_and_unwind(edit timings: Timings, count: Int) {
   if events.current_mask() != Mask.empty() { panic("a kind was left masked") }
 }
 
-fn abandon_oldest_first(edit timings: Timings, count: Int) {
+// A stack is slow for the first of these, a queue for the second and a deque for the last two.
+type Order = outermost_first | innermost_first | middle_outward | every_other
+
+// Returns the depth of the section whose turn is nth. `count` is even.
+fn Order.depth(self, n: Int, count: Int) -> Int {
+  match self {
+    :outermost_first => n
+    :innermost_first => count - 1 - n
+    :middle_outward => if n % 2 == 0 { count / 2 + n / 2 } else { count / 2 - 1 - n / 2 }
+    :every_other => if n < count / 2 { 2 * n } else { 2 * n - count + 1 }
+  }
+}
+
+fn abandon_in(order: Order, edit timings: Timings, count: Int) {
   var events = EventLoop<Int>.new(), tokens = List<Token?>()
+  outer = events.mask(Mask.empty())
   for _ in 0..count { tokens.push(events.mask(Mask.all())) }
-  timings.time("abandon the outermost section", count, n => {
-    token = tokens[n].take() else panic("each section is abandoned once")
+  timings.time("abandon a section, {order}", count, n => {
+    token = tokens[order.depth(n, count)].take() else panic("each section has one turn")
     events.abandon(token) catch _ { panic("the token is ours") }
   })
 
   for slot in take tokens {
-    if take slot is some(_token) { panic("every section has ended") }
+    if take slot is some(_token) { panic("every section has had its turn") }
   }
+
+  timings.time("open and restore a section after abandoning {order}", count, _ => {
+    :restored = events.restore(events.mask(Mask.all())) else panic("it's the innermost")
+  })
+
+  :restored = events.restore(outer) else panic("every inner section has ended")
+  if events.current_mask() != Mask.empty() { panic("a kind was left masked") }
 }
 
 // A call's batches can all fall within one slow millisecond, so there are several rounds.
@@ -106,7 +127,7 @@ fn measure(count: Int) -> Timings {
   for _ in 0..3 {
     hold_and_release(edit timings, count)
     nest_and_unwind(edit timings, count)
-    abandon_oldest_first(edit timings, count)
+    for order in Order.all { abandon_in(order, edit timings, count) }
   }
 
   for what, time in timings.best {
