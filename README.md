@@ -47,7 +47,7 @@ Make a `Mask` with `Mask.of(kinds)`, `Mask.empty()` or `Mask.all()`. It has `has
 
 A token has to be restored or abandoned on every path, so if a call inside a section can fail, catch the failure and end the section before you pass it on.
 
-`abandon` takes time in proportion to the sections that are open inside the token's. The loop's other calls don't slow down with the number of events or sections, except that a `post` or a `mask` now and then has to move them to a larger piece of memory. Pending events have no limit but memory.
+No call slows down with the number of events or sections, in whatever order the sections end, except that one now and then has to move them to a larger piece of memory. Pending events have no limit but memory.
 
 ## What's proved
 - No event is delivered while its kind is masked, and `next` returns none only if every pending event is masked.

@@ -16,6 +16,7 @@ import ./backlog { Backlog }
 import ./counter
 import ./mask
 import ./nesting { Nesting, section_of }
+import ./sections
 
 pub type Kind = mask.Kind
 pub type Mask = mask.Mask
@@ -166,14 +167,14 @@ pub fn EventLoop.abandon(edit self, take token: Token) fails WrongLoop {
 }
 
 // The rest is only for claims. Running code can't get a Section or an Entry.
-pub type Section = nesting.Section
+pub type Section = sections.Section
 pub type Entry<T: Owned> = backlog.Entry<T>
 
 // What tells this loop's tokens from those of other loops.
-pub spec fn EventLoop.id(self) -> Int { @nesting.loop_id }
+pub spec fn EventLoop.id(self) -> Int { @nesting.open.loop_id }
 
 // The open sections, outermost first.
-pub spec fn EventLoop.sections(self) -> [Section] { @nesting.sections }
+pub spec fn EventLoop.sections(self) -> [Section] { @nesting.open.in_order }
 
 // The pending events of one kind, oldest first.
 pub spec fn EventLoop.waiting(self, kind: Kind) -> [Entry<T>] { @backlog.waiting(kind) }

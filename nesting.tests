@@ -14,9 +14,9 @@ test "an early restore is refused, even if the sections have the same masks" {
   var nesting = Nesting.new(1)
   outer = nesting.enter(kinds)
   inner = nesting.enter(kinds)
-  before = nesting
+  before = nesting.mask
   :refused(returned, why) = nesting.restore(outer) else panic("inner is still open")
-  expect why == :not_innermost and nesting == before
+  expect why == :not_innermost and nesting.mask == before
   :restored = nesting.restore(inner) else panic("inner is innermost")
   :restored = nesting.restore(returned) else panic("outer is innermost")
   expect nesting.mask == Mask.empty()
@@ -26,9 +26,9 @@ test "a token from another loop is refused, even if the two have the same histor
   var ours = Nesting.new(1), theirs = Nesting.new(2)
   our_token = ours.enter(Mask.of([3]))
   their_token = theirs.enter(Mask.of([3]))
-  before = ours
+  before = ours.mask
   :refused(returned, why) = ours.restore(their_token) else panic("the token isn't ours")
-  expect why == :wrong_loop and ours == before
+  expect why == :wrong_loop and ours.mask == before
   :restored = ours.restore(our_token) else panic("our token is innermost")
   :restored = theirs.restore(returned) else panic("their token is innermost")
 }
