@@ -28,6 +28,7 @@ pub spec fn Backlog.waiting(self, kind: Kind) -> [Entry<T>] { @queues[kind].item
 
 pub fn Backlog.new() -> Backlog<T> {
   claim every kind: Kind { result.waiting(kind).size == 0 }
+  claim result.arrivals == 0
 
   queues = List.filled_by(kind_count, _ => Deque<Entry<T>>())
   Backlog { queues, occupied: Mask.empty(), arrivals: 0 }
@@ -42,6 +43,7 @@ pub fn Backlog.count(self, kind: Kind) -> Size {
 pub fn Backlog.push(edit self, kind: Kind, take payload: T) {
   spec entry = Entry { arrival: old @arrivals, payload: old payload }
 
+  claim @arrivals == old @arrivals + 1
   claim identical(@waiting(kind), (old self).waiting(kind) + [entry])
   claim every other: Kind {
     other == kind or identical(@waiting(other), (old self).waiting(other))
@@ -54,6 +56,7 @@ pub fn Backlog.push(edit self, kind: Kind, take payload: T) {
 
 // Removes and returns the oldest event whose kind isn't in `skipped`.
 pub fn Backlog.pop(edit self, skipped: Mask) -> Event<T>? {
+  claim @arrivals == old @arrivals
   claim if result is some(event) {
     not skipped.has(event.kind) and @is_after_popping(old self, event)
   } else {

@@ -56,7 +56,7 @@ pub type Sections {
 spec fn place_at(sections: [Section], i: Int) -> Size? { sections.get(i)?.place }
 
 pub fn Sections.new(loop_id: Int) -> Sections {
-  claim result.loop_id == loop_id and result.in_order.is_empty()
+  claim result.loop_id == loop_id and result.in_order.is_empty() and result.issued == 0
 
   Sections { loop_id, issued: 0, links: [], vacant: [], innermost: none, in_order: proof_only([]) }
 }
@@ -76,7 +76,7 @@ pub fn Sections.is_innermost(self, section: Section) -> Bool {
 // Opens a section inside all the others.
 pub fn Sections.add(edit self, kinds: Mask, earlier: Mask) -> Section {
   claim result.kinds == kinds and result.earlier == earlier
-  claim @in_order == old @in_order + [result]
+  claim @in_order == old @in_order + [result] and @issued == old @issued + 1
   claim @links.size == max(old @links.size, @in_order.size)
 
   number = @issued
@@ -95,6 +95,7 @@ pub fn Sections.remove(edit self, section: Section) {
   proved require @in_order.has(section)
 
   claim @in_order == (old @in_order).filter(other => other != section)
+  claim @issued == old @issued
 
   spec at = @in_order.find(section) else 0
   Link { outer, inner, .. } = link_at(@links, section.place)
