@@ -4,7 +4,7 @@ An event loop whose critical sections can hold back some kinds of event while th
 Your program does its own waiting and I/O. It posts each event as it happens, and handles what `next` returns.
 
 ## Using it
-Add the package with `stet add DIR local/eventmask`, where DIR is this folder. Then put `may use Random`, indented, below its entry in your package.stet. Each loop draws a random id, by which it tells its own tokens from another loop's.
+Add the package with `stet add DIR local/eventmask`, where DIR is this folder. Then put `may use Random`, indented, below its entry in your package.stet. Each loop draws a random id, by which it tells its own tokens from another loop's. So if you provide `Random` yourself, in a test or a seeded simulation, don't give two loops the same bytes: one loop's token could then end the other's section.
 
 ```stet
 import local/eventmask { EventLoop, Kind, Mask }
@@ -39,15 +39,17 @@ demo/main.stet has two nested sections. To build it as tmp/demo, run `stet build
 | `next()` | Delivers the oldest event whose kind isn't masked now, or returns none. |
 | `mask(kinds)` | Begins a section, adds the kinds to the mask, and returns a `Token`. |
 | `restore(token)` | Ends the section and returns `:restored`, or changes nothing and returns `:refused(token, why)`, so that you can try again later. `why` is `:not_innermost` or `:wrong_loop`. |
-| `abandon(token)` | Ends the section, innermost or not, and unmasks nothing. Its kinds stay masked until a token from further out is restored, and **for good if there is none**. It fails with `WrongLoop` for another loop's token. |
+| `abandon(token)` | Ends the section, innermost or not, and unmasks nothing. Its kinds stay masked until a token from further out is restored, and **for good if there is none**. It fails with `WrongLoop` for another loop's token, and uses it up, so that its section **never ends**. |
 | `current_mask()` | Returns the kinds that are masked. |
 | `pending(kind)` | Counts the events of a kind that haven't been delivered yet, masked or not. |
 
-Make a `Mask` with `Mask.of(kinds)`, `Mask.empty()` or `Mask.all()`. It has `has`, `kinds`, `first`, `including`, `excluding`, `union`, `difference` and `==`.
+A `Kind` outside 0 to 63 panics, so check a number from outside with `Kind.of`. Make a `Mask` with `Mask.of(kinds)`, `Mask.empty()` or `Mask.all()`. It has `has`, `kinds`, `first`, `including`, `excluding`, `union`, `difference` and `==`.
 
-A token has to be restored or abandoned on every path, so if a call inside a section can fail, catch the failure and end the section before you pass it on.
+A token has to be restored or abandoned on every path, so if a call inside a section can fail, catch the failure and restore the token before you pass it on. A token can't go through a port, so tasks that share a loop by one can't hold its tokens.
 
-No call slows down with the number of events or sections, in whatever order the sections end, except that one now and then has to move them to a larger piece of memory. Pending events have no limit but memory.
+No call slows down with the number of events or sections, in whatever order the sections end, except that one now and then has to move them to a larger piece of memory. Pending events have no limit but memory, and each kind keeps the room for its largest backlog until the loop is dropped.
+
+A program that uses the package can have `must terminate` and `must only panic explicitly`, but not `must not panic`.
 
 ## What's proved
 - No event is delivered while its kind is masked, and `next` returns none only if every pending event is masked.
@@ -57,17 +59,17 @@ No call slows down with the number of events or sections, in whatever order the 
 - Abandoning a token ends its own section and no other, and changes neither the mask nor the events. With another loop's token, it fails and changes nothing.
 - A section's kinds stay masked for as long as it's open, whatever is done with other tokens.
 - A loop's id is a random draw from 2^63 − 1 numbers, and never changes.
-- No call on a loop panics, except that `post` and `mask` may when they add one to a count (see below).
+- No call on a loop panics, except that `post` and `mask` may when they add one to their count, which starts at zero (see below).
 - `Mask.of`, `empty`, `all` and the set operations give exactly the kinds that they should. `first` gives the lowest, `kinds` lists them in ascending order, and two masks are equal exactly when they have the same kinds.
 
 Where the proofs stop:
 - They're checked for events that carry an Int, and assume that memory doesn't run out.
-- They tell loops apart by their ids. That two loops get different ids is a matter of chance (NOTES.md), and needs real random numbers, so a test that fakes `Random` mustn't give two loops the same bytes.
+- They tell loops apart by their ids. That two loops get different ids is a matter of chance (NOTES.md), and needs real random numbers.
 
 ## What's checked in other ways
 - The compiler refuses a program that forges, copies, inspects, prints or drops a token, or uses one twice. test/misuse.sh tries each, from a program that has added the package. The debug print `trace` does take a token, and shows nothing that's in it. A panic inside a section loses its token, and leaves the section open.
 - The wording of refusals and failures, and how a mask prints, are only tested. So is what becomes of the outer tokens once one is abandoned on the wrong loop.
 - Two loops that hand each other their tokens are compared with a plain model, on generated steps.
-- Speed is only tested. test/scale.stet fails if a call typically takes over ten times as long with a million events or sections as with 5,000.
-- test/readme.sh builds and runs the example above, and test/release.sh releases a program that makes every call.
+- Speed is only tested. test/scale.stet fails if a call typically takes over ten times as long with a million events or sections as with 5,000. It abandons sections in four orders.
+- test/readme.sh builds and runs the example above, and test/release.sh releases a program that makes every call, with and without `must` lines.
 - The counts of events posted and tokens issued are checked at run time, and panic rather than wrap after 2^63 − 1.
