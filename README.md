@@ -1,10 +1,10 @@
 # eventmask
 An event loop whose critical sections can hold back some kinds of event while the others keep flowing. A section masks a set of kinds and gets a token. Restoring the token brings back exactly the earlier mask, and releases the events that waited. Sections nest, and a restore that's out of order is refused.
 
-Your program does its own waiting and I/O. It posts each event as it happens, and handles what `next` returns.
+Your program does its own waiting and I/O. It posts each event as it happens, and handles what `next` returns. A restore only makes events ready, and `next` delivers them, so a handler never runs in the middle of a restore.
 
 ## Using it
-Add the package with `stet add DIR local/eventmask`, where DIR is this folder. Then put `may use Random`, indented, below its entry in your package.stet. Each loop draws a random id, by which it tells its own tokens from another loop's. So if you provide `Random` yourself, in a test or a seeded simulation, don't give two loops the same bytes: one loop's token could then end the other's section.
+Add the package with `stet add DIR local/eventmask`, where DIR is this folder. Then put `may use Random`, indented, below its entry in your package.stet. Each loop draws a random id, by which it tells its own tokens from another loop's. So if you provide `Random` yourself, in a test or a seeded simulation, you have to give each loop different bytes, or one loop's token could end another's section.
 
 ```stet
 import local/eventmask { EventLoop, Kind, Mask }
