@@ -40,12 +40,15 @@ demo/main.stet has two nested sections. To build it as tmp/demo, run `stet build
 | `mask(kinds)` | Begins a section, adds the kinds to the mask, and returns a `Token`. |
 | `restore(token)` | Ends the section and returns `:restored`, or changes nothing and returns `:refused(token, why)`, so that you can try again later. `why` is `:not_innermost` or `:wrong_loop`. |
 | `abandon(token)` | Ends the section, innermost or not, and unmasks nothing. Its kinds stay masked until a token from further out is restored, and **for good if there is none**. It fails with `WrongLoop` for another loop's token, and uses it up, so that its section **never ends**. |
+| `discard(token)` | Uses up a token whose loop is gone. It's a plain function, which you import, and takes no loop. It always succeeds, and changes no loop. |
 | `current_mask()` | Returns the kinds that are masked. |
 | `pending(kind)` | Counts the events of a kind that haven't been delivered yet, masked or not. |
 
 A `Kind` outside 0 to 63 panics, so check a number from outside with `Kind.of`. Make a `Mask` with `Mask.of(kinds)`, `Mask.empty()` or `Mask.all()`. It has `has`, `kinds`, `first`, `including`, `excluding`, `union`, `difference` and `==`.
 
-A token has to be restored or abandoned on every path, so if a call inside a section can fail, catch the failure and restore the token before you pass it on. A token can't go through a port, so tasks that share a loop by one can't hold its tokens.
+`discard` can't tell whether the loop is gone. If the loop is still there, the section stays open on it **for good**: its kinds stay masked, and no token from further out can be restored. So if your loop is still there, use `restore` or `abandon`.
+
+A token has to be restored, abandoned or discarded on every path, so if a call inside a section can fail, catch the failure and restore the token before you pass it on. A token can't go through a port, so tasks that share a loop by one can't hold its tokens.
 
 No call slows down with the number of events or sections, in whatever order the sections end, except that one now and then has to move them to a larger piece of memory. Pending events have no limit but memory, and each kind keeps the room for its largest backlog until the loop is dropped.
 

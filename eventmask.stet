@@ -166,6 +166,15 @@ pub fn EventLoop.abandon(edit self, take token: Token) fails WrongLoop {
   @nesting.abandon(token)
 }
 
+// Uses up a token whose loop is gone. It can't tell whether that's so, and changes no loop. If the
+// loop is still there, the section stays open on it for good, so use `restore` or `abandon`.
+pub fn discard(take token: Token) {
+  claim never panics
+  claim terminates
+
+  nesting.discard(token)
+}
+
 // The rest is only for claims. Running code can't get a Section or an Entry.
 pub type Section = sections.Section
 pub type Entry<T: Owned> = backlog.Entry<T>

@@ -12,6 +12,15 @@ fn finish(edit events: EventLoop<Text>, take token: Token) {
   :restored = events.restore(token) else panic("the restore was refused")
 }
 
+// Masks kind 0, and inside that kind 1, and posts one event of each. The outer token comes first.
+fn hold_tick_and_key(edit events: EventLoop<Text>) -> (Token, Token) {
+  outer = events.mask(Mask.of([0]))
+  inner = events.mask(Mask.of([1]))
+  events.post(0, "tick")
+  events.post(1, "key")
+  (outer, inner)
+}
+
 test "each restore releases only the kinds that its section added" {
   var events = EventLoop<Text>.new()
   outer = events.mask(Mask.of([timer]))
@@ -154,6 +163,17 @@ test "a program can be rid of a token whose loop is gone" {
   :refused(returned, why) = events.restore(orphan) else panic("the token isn't this loop's")
   expect why == :wrong_loop
   expect events.abandon(returned) fails WrongLoop {}
+}
+
+test "discarding a token whose loop is still there leaves its section open" {
+  var events = EventLoop<Text>.new()
+  (outer, inner) = hold_tick_and_key(edit events)
+  discard(inner)
+  expect events.current_mask() == Mask.of([0, 1])
+  expect events.pending(0) == 1 and events.pending(1) == 1
+  :refused(returned, why) = events.restore(outer) else panic("inner is still open")
+  expect why == :not_innermost
+  discard(returned)
 }
 
 test "the failure to abandon another loop's token says why" {

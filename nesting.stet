@@ -99,3 +99,5 @@ pub fn Nesting.abandon(edit self, take token: Token) fails WrongLoop {
   if not @open.has(section) { fail WrongLoop {} }
   @open.remove(section)
 }
+
+pub fn discard(take token: Token) { Token { hidden: _ } = take token }

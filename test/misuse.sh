@@ -10,7 +10,7 @@ top=''
 # Builds a program that opens a section, and then runs the given lines. $top goes above its main.
 build() {
   {
-    echo 'import local/eventmask { EventLoop, Mask, Token }'
+    echo 'import local/eventmask { EventLoop, Mask, Token, discard }'
     echo "$top"
     echo 'fn main() {'
     printf '  %s\n' 'var events = EventLoop<Int>.new()' 'token = events.mask(Mask.all())' "$@"
@@ -30,6 +30,8 @@ refused() {
 
 build "$restore" || fail "a proper use didn't build"
 ./program
+build 'discard(token)' || fail "discarding a token didn't build"
+./program
 
 refused 'dropping a token' not-finished '_ = events.next()'
 refused 'returning early' not-finished 'if events.pending(0) == 0 { return }' "$restore"
@@ -44,6 +46,8 @@ refused 'losing a token in an event' unmet-trait \
 refused 'taking a token apart' not-yours 'Token { .. } = take token'
 refused 'restoring twice' use-after-move "$restore" "$restore"
 refused 'restoring after abandoning' use-after-move 'events.abandon(token) catch _ {}' "$restore"
+refused 'restoring after discarding' use-after-move 'discard(token)' "$restore"
+refused 'discarding twice' use-after-move 'discard(token)' 'discard(token)'
 refused 'copying a token' unmet-trait 'events.abandon(copy token) catch _ {}' "$restore"
 refused 'copying a loop' unmet-trait 'var twin = copy events' '_ = twin.next()' "$restore"
 refused 'forging a token' private-field 'events.abandon(Token {}) catch _ {}' "$restore"

@@ -6,7 +6,7 @@ set -e
 . test/new_caller.inc
 
 program=$(cat <<'END'
-import local/eventmask { EventLoop, Mask }
+import local/eventmask { EventLoop, Mask, discard }
 
 unique type Connection { id: Int }
 
@@ -18,6 +18,7 @@ fn main() {
   events.post(0, Connection { id: 8 })
   events.abandon(outer) catch e { Log.line("{e}") }
   :restored = events.restore(inner) else panic("no inner section is open")
+  discard(events.mask(Mask.empty()))
 
   mask = events.current_mask()
   Console.print("{mask} {mask.kinds().size} {mask.has(63)} {mask.first() == 1} {events.pending(0)}")
