@@ -39,7 +39,7 @@ demo/main.stet has two nested sections. To build it as tmp/demo, run `stet build
 | `next()` | Delivers the oldest event whose kind isn't masked now, or returns none. |
 | `mask(kinds)` | Begins a section, adds the kinds to the mask, and returns a `Token`. |
 | `restore(token)` | Ends the section and returns `:restored`, or changes nothing and returns `:refused(token, why)`, so that you can try again later. `why` is `:not_innermost` or `:wrong_loop`. |
-| `abandon(token)` | Ends the section, innermost or not, and unmasks nothing. Its kinds stay masked until a token from further out is restored, and **for good if there is none**. It fails with `WrongLoop` for another loop's token, and uses it up, so that its section **never ends**. |
+| `abandon(token)` | Ends the section, innermost or not, unmasks nothing and returns `:abandoned`. Its kinds stay masked until a token from further out is restored, and **for good if there is none**. For another loop's token, it changes nothing and returns `:refused(token, :wrong_loop)`, so that you can take the token to its own loop. |
 | `discard(token)` | Uses up a token whose loop is gone. It's a plain function, which you import, and takes no loop. It always succeeds, and changes no loop. |
 | `current_mask()` | Returns the kinds that are masked. |
 | `pending(kind)` | Counts the events of a kind that haven't been delivered yet, masked or not. |
@@ -59,7 +59,7 @@ A program that uses the package can have `must terminate` and `must only panic e
 - `next` delivers the oldest unmasked event, and `pending` counts those that are left. Over any run of calls, no event is lost or delivered twice, and each kind's come in arrival order.
 - Masking adds exactly the kinds that were asked for, and never unmasks one.
 - A restore is accepted exactly when its token's section is the loop's innermost open one, and then the mask is what it was when the token was issued, whatever calls came between. Any other restore changes nothing, and returns the token. It says `:wrong_loop` exactly when the token is another loop's.
-- Abandoning a token ends its own section and no other, and changes neither the mask nor the events. With another loop's token, it fails and changes nothing.
+- Abandoning a token ends its own section and no other, and changes neither the mask nor the events. With another loop's token, it changes nothing, says `:wrong_loop` and returns the token.
 - A section's kinds stay masked for as long as it's open, whatever is done with other tokens.
 - A loop's id is a random draw from 2^63 − 1 numbers, and never changes.
 - No call on a loop panics, except that `post` and `mask` may when they add one to their count, which starts at zero (see below).
@@ -71,7 +71,7 @@ Where the proofs stop:
 
 ## What's checked in other ways
 - The compiler refuses a program that forges, copies, inspects, prints or drops a token, or uses one twice. test/misuse.sh tries each, from a program that has added the package. The debug print `trace` does take a token, and shows nothing that's in it. A panic inside a section loses its token, and leaves the section open.
-- The wording of refusals and failures, and how a mask prints, are only tested. So is what becomes of the outer tokens once one is abandoned on the wrong loop.
+- The wording of refusals, and how a mask prints, are only tested. So is what becomes of the outer tokens once one is discarded.
 - Two loops that hand each other their tokens are compared with a plain model, on generated steps.
 - Speed is only tested. test/scale.stet fails if a call typically takes over ten times as long with a million events or sections as with 5,000. It abandons sections in four orders.
 - test/readme.sh builds and runs the example above, and test/release.sh releases a program that makes every call, with and without `must` lines.

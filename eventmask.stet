@@ -23,8 +23,8 @@ pub type Mask = mask.Mask
 pub type Event<T: Owned> = backlog.Event<T>
 pub type Token = nesting.Token
 pub type Outcome = nesting.Outcome
+pub type AbandonOutcome = nesting.AbandonOutcome
 pub type Refusal = nesting.Refusal
-pub type WrongLoop = nesting.WrongLoop
 
 // T is what an event carries. A loop is unique because a copy would accept the original's tokens.
 pub unique type EventLoop<T: Owned> { nesting: Nesting, backlog: Backlog<T> }
@@ -150,15 +150,17 @@ pub fn EventLoop.restore(edit self, take token: Token) -> Outcome {
 // Ends the token's section without unmasking anything, whether or not it's the innermost. Its kinds
 // stay masked until a token from further out is restored, and for good if there is none.
 //
-// It fails if the token is from another loop. The token is used up all the same, and its section
-// stays open on that loop.
-pub fn EventLoop.abandon(edit self, take token: Token) fails WrongLoop {
+// If the token is from another loop, nothing changes, and the outcome holds the token.
+pub fn EventLoop.abandon(edit self, take token: Token) -> AbandonOutcome {
   spec own = section_of(old token)
 
   claim never panics
-  claim fails == not (old self).sections().has(own)
-  claim if own.loop_id != @id() { fails }
-  claim if fails { identical(self, old self) }
+  claim (result is :abandoned) == (old self).sections().has(own)
+  claim if own.loop_id != @id() { result is :refused(_, _) }
+  claim if result is :refused(returned, why) {
+    identical(self, old self) and section_of(returned) == own and why == :wrong_loop
+  }
+
   claim @current_mask() == (old self).current_mask()
   claim @sections() == (old self).sections().filter(section => section != own)
   claim identical(@backlog, old @backlog)

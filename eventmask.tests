@@ -100,7 +100,7 @@ test "an abandoned section's kinds stay masked until an outer one is restored" {
   outer = events.mask(Mask.of([timer]))
   inner = events.mask(Mask.of([input]))
   events.post(input, "key")
-  events.abandon(inner) catch _ { panic("the token is ours") }
+  :abandoned = events.abandon(inner) else panic("the token is ours")
   expect events.current_mask() == Mask.of([timer, input]) and drain(edit events) == []
   finish(edit events, outer)
   expect events.current_mask() == Mask.empty() and drain(edit events) == ["key"]
@@ -110,30 +110,97 @@ test "abandoning an outer section doesn't change what an inner token restores" {
   var events = EventLoop<Text>.new()
   outer = events.mask(Mask.of([timer]))
   inner = events.mask(Mask.of([input]))
-  events.abandon(outer) catch _ { panic("the token is ours") }
+  :abandoned = events.abandon(outer) else panic("the token is ours")
   finish(edit events, inner)
   expect events.current_mask() == Mask.of([timer])
 }
 
-test "abandoning another loop's token fails, and ends no section here" {
-  var ours = EventLoop<Text>.new(), theirs = EventLoop<Text>.new()
-  our_token = ours.mask(Mask.of([timer]))
-  their_token = theirs.mask(Mask.of([timer]))
-  expect ours.abandon(their_token) fails WrongLoop {}
-  finish(edit ours, our_token)
-  expect ours.current_mask() == Mask.empty() and theirs.current_mask() == Mask.of([timer])
+// Tries to abandon another loop's token, and returns it.
+fn abandon_wrongly(edit events: EventLoop<Text>, take token: Token) -> Token {
+  :refused(returned, :wrong_loop) = events.abandon(token) else panic("the token isn't this loop's")
+  returned
 }
 
-test "a token abandoned on the wrong loop leaves its section open, so outer ones can't restore" {
+test "a token that's abandoned on the wrong loop comes back, and can be restored on its own" {
   var ours = EventLoop<Text>.new(), theirs = EventLoop<Text>.new()
+  (outer, inner) = hold_tick_and_key(edit ours)
+  returned = abandon_wrongly(edit theirs, inner)
+  expect ours.current_mask() == Mask.of([0, 1]) and theirs.current_mask() == Mask.empty()
+  expect ours.pending(0) == 1 and ours.pending(1) == 1
+  finish(edit ours, returned)
+  expect ours.current_mask() == Mask.of([0]) and drain(edit ours) == ["key"]
+  finish(edit ours, outer)
+  expect ours.current_mask() == Mask.empty() and drain(edit ours) == ["tick"]
+}
+
+test "a token that came back can be abandoned on its own loop" {
+  var ours = EventLoop<Text>.new(), theirs = EventLoop<Text>.new()
+  (outer, inner) = hold_tick_and_key(edit ours)
+  :abandoned = ours.abandon(abandon_wrongly(edit theirs, inner)) else panic("the token is ours")
+  expect ours.current_mask() == Mask.of([0, 1]) and ours.next() is none
+  finish(edit ours, outer)
+  expect ours.current_mask() == Mask.empty() and drain(edit ours) == ["tick", "key"]
+}
+
+test "an outer token that came back still has to wait for the inner one" {
+  var ours = EventLoop<Text>.new(), theirs = EventLoop<Text>.new()
+  (outer, inner) = hold_tick_and_key(edit ours)
+  returned = abandon_wrongly(edit theirs, outer)
+  :refused(again, why) = ours.restore(returned) else panic("inner is still open")
+  expect why == :not_innermost
+  finish(edit ours, inner)
+  expect ours.current_mask() == Mask.of([0])
+  finish(edit ours, again)
+  expect ours.current_mask() == Mask.empty()
+}
+
+test "a token can be refused again and again, and ends no section on a loop with the same history" {
+  var ours = EventLoop<Text>.new(), theirs = EventLoop<Text>.new()
+  var our_token = ours.mask(Mask.of([3]))
+  their_token = theirs.mask(Mask.of([3]))
+  for _ in 0..3 { our_token = abandon_wrongly(edit theirs, our_token) }
+
+  finish(edit theirs, their_token)
+  expect theirs.current_mask() == Mask.empty() and ours.current_mask() == Mask.of([3])
+  finish(edit ours, our_token)
+  expect ours.current_mask() == Mask.empty()
+}
+
+test "two loops' tokens in one list can be abandoned by trying each loop in turn" {
+  var ours = EventLoop<Text>.new(), theirs = EventLoop<Text>.new(), refused = List<Int>()
+  our_outer = ours.mask(Mask.empty())
+  their_outer = theirs.mask(Mask.empty())
+  var tokens = List<Token>()
+  tokens.push(ours.mask(Mask.of([0])))
+  tokens.push(theirs.mask(Mask.of([2])))
+  tokens.push(ours.mask(Mask.of([1])))
+  for at, token in take tokens {
+    match ours.abandon(token) {
+      :abandoned => {}
+      :refused(returned, _) => {
+        refused.push(at)
+        :abandoned = theirs.abandon(returned) else panic("the token is theirs")
+      }
+    }
+  }
+
+  expect refused == [1]
+  expect ours.current_mask() == Mask.of([0, 1]) and theirs.current_mask() == Mask.of([2])
+  finish(edit ours, our_outer)
+  finish(edit theirs, their_outer)
+  expect ours.current_mask() == Mask.empty() and theirs.current_mask() == Mask.empty()
+}
+
+test "a discarded token's section holds up only the sections outside it" {
+  var ours = EventLoop<Text>.new()
   outer = ours.mask(Mask.of([timer]))
   middle = ours.mask(Mask.of([child_exit]))
   inner = ours.mask(Mask.of([input]))
   ours.post(timer, "tick")
   ours.post(child_exit, "exit")
   ours.post(input, "key")
-  expect theirs.abandon(middle) fails WrongLoop {}
-  expect theirs.current_mask() == Mask.empty() and drain(edit ours) == []
+  discard(middle)
+  expect drain(edit ours) == []
 
   // The section inside it ends as usual.
   finish(edit ours, inner)
@@ -141,7 +208,7 @@ test "a token abandoned on the wrong loop leaves its section open, so outer ones
 
   :refused(returned, why) = ours.restore(outer) else panic("middle is still open")
   expect why == :not_innermost
-  expect ours.abandon(returned) succeeds
+  :abandoned = ours.abandon(returned) else panic("the token is ours")
 
   // Later sections work too, though they can't unmask what the other two masked.
   later = ours.mask(Mask.all())
@@ -154,15 +221,20 @@ test "a token abandoned on the wrong loop leaves its section open, so outer ones
 
 fn token_of_a_dropped_loop() -> Token {
   var events = EventLoop<Text>.new()
-  events.mask(Mask.empty())
+  events.mask(Mask.of([0]))
 }
 
 test "a program can be rid of a token whose loop is gone" {
   orphan = token_of_a_dropped_loop()
   var events = EventLoop<Text>.new()
+  token = events.mask(Mask.of([5]))
+  events.post(5, "held")
   :refused(returned, why) = events.restore(orphan) else panic("the token isn't this loop's")
   expect why == :wrong_loop
-  expect events.abandon(returned) fails WrongLoop {}
+  discard(abandon_wrongly(edit events, returned))
+  expect events.current_mask() == Mask.of([5]) and events.pending(5) == 1
+  finish(edit events, token)
+  expect drain(edit events) == ["held"]
 }
 
 test "discarding a token whose loop is still there leaves its section open" {
@@ -176,10 +248,11 @@ test "discarding a token whose loop is still there leaves its section open" {
   discard(returned)
 }
 
-test "the failure to abandon another loop's token says why" {
-  var ours = EventLoop<Text>.new(), theirs = EventLoop<Text>.new(), message = ""
-  ours.abandon(theirs.mask(Mask.empty())) catch e { message = "{e}" }
-  expect message == "the abandoned token was issued by another event loop"
+test "the refusal to abandon another loop's token says why" {
+  var ours = EventLoop<Text>.new(), theirs = EventLoop<Text>.new()
+  :refused(token, why) = ours.abandon(theirs.mask(Mask.empty())) else panic("the token isn't ours")
+  expect "{why}" == "the token was issued by another event loop"
+  finish(edit theirs, token)
 }
 
 unique type Connection { id: Int }

@@ -10,6 +10,7 @@ pub unique type Token { hidden: Hidden<Section> } must finish
 
 // A refused token comes back, since its section is still open. A failure couldn't carry it.
 pub unique type Outcome = restored | refused(Token, Refusal)
+pub unique type AbandonOutcome = abandoned | refused(Token, Refusal)
 
 pub type Refusal = not_innermost | wrong_loop
 
@@ -20,12 +21,6 @@ pub Refusal is Shown {
       :wrong_loop => "the token was issued by another event loop"
     }
   }
-}
-
-pub data WrongLoop {}
-
-pub WrongLoop is Shown {
-  fn text(self) -> LogLine { "the abandoned token was issued by another event loop" }
 }
 
 pub type Nesting { pub readonly open: Sections, pub readonly mask: Mask }
@@ -85,19 +80,24 @@ pub fn Nesting.restore(edit self, take token: Token) -> Outcome {
   :restored
 }
 
-// This uses the token up even when it fails, so that there's always a way to be rid of one.
-pub fn Nesting.abandon(edit self, take token: Token) fails WrongLoop {
+pub fn Nesting.abandon(edit self, take token: Token) -> AbandonOutcome {
   spec own = section_of(old token)
 
-  claim fails == not (old @open.in_order).has(own)
-  claim if fails { identical(self, old self) }
+  claim (result is :abandoned) == (old @open.in_order).has(own)
+  claim if result is :refused(returned, why) {
+    identical(self, old self) and section_of(returned) == own and why == :wrong_loop
+  }
+
   claim @mask == old @mask
   claim @open.in_order == (old @open.in_order).filter(section => section != own)
 
+  // A token's section is open for as long as the token lasts, so if it isn't here, it's elsewhere.
   section = token.section()
+  if not @open.has(section) { return :refused(token, :wrong_loop) }
+
   Token { hidden: _ } = take token
-  if not @open.has(section) { fail WrongLoop {} }
   @open.remove(section)
+  :abandoned
 }
 
 pub fn discard(take token: Token) { Token { hidden: _ } = take token }

@@ -32,3 +32,10 @@ test "a token from another loop is refused, even if the two have the same histor
   :restored = ours.restore(our_token) else panic("our token is innermost")
   :restored = theirs.restore(returned) else panic("their token is innermost")
 }
+
+test "a loop with the same id hands back a token whose section it doesn't have" {
+  var ours = Nesting.new(1), twin = Nesting.new(1)
+  :refused(returned, why) = twin.abandon(ours.enter(Mask.of([3]))) else panic("nothing is open")
+  expect why == :wrong_loop
+  :restored = ours.restore(returned) else panic("our token is innermost")
+}

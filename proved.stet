@@ -19,7 +19,10 @@ fn take_step(edit events: EventLoop<Int>, edit tokens: List<Token>, step: Step) 
       }
     }
     :abandon(at) => if at < tokens.size {
-      events.abandon(tokens.remove(at)) catch _ {}
+      match events.abandon(tokens.remove(at)) {
+        :abandoned => {}
+        :refused(token, _) => tokens.push(token)
+      }
     }
   }
 

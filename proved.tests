@@ -14,5 +14,7 @@ test "a section's run delivers the other kinds, and restores once the inner sect
   steps: List<Step> = [:post(0, 10), :post(1, 20), :next, :mask(Mask.all()), ending]
   history = run_section(edit events, edit others, Mask.of([0]), steps)
   expect history == SectionHistory { delivered: [Event { kind: 1, payload: 20 }], is_restored }
-  for token in take others { expect events.abandon(token) succeeds }
+  for token in take others {
+    :abandoned = events.abandon(token) else panic("the token is ours")
+  }
 }

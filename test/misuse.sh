@@ -4,6 +4,7 @@ set -e
 . test/new_caller.inc
 
 restore=':restored = events.restore(token) else panic("refused")'
+abandon=':abandoned = events.abandon(token) else panic("refused")'
 
 top=''
 
@@ -36,21 +37,28 @@ build 'discard(token)' || fail "discarding a token didn't build"
 refused 'dropping a token' not-finished '_ = events.next()'
 refused 'returning early' not-finished 'if events.pending(0) == 0 { return }' "$restore"
 refused 'overwriting a token' not-finished \
-  'var slot = token' 'slot = events.mask(Mask.all())' 'events.abandon(slot) catch _ {}'
+  'var slot = token' 'slot = events.mask(Mask.all())' 'discard(slot)'
 refused 'dropping a list of tokens' not-finished 'var tokens = List<Token>()' 'tokens.push(token)'
 refused 'ignoring an outcome' not-finished '_ = events.restore(token)'
 refused 'dropping a refused token' not-finished \
   'match events.restore(token) { :restored => {}; :refused(_, _) => {} }'
+refused "ignoring an abandon's outcome" not-finished '_ = events.abandon(token)'
+refused 'abandoning as a statement' unused-value 'events.abandon(token)'
+refused 'dropping the token from a refused abandon' not-finished \
+  'match events.abandon(token) { :abandoned => {}; :refused(_, _) => {} }'
+refused 'returning from a refused abandon' not-finished \
+  ':abandoned = events.abandon(token) else return'
+refused 'only testing an abandon' not-finished 'if events.abandon(token) is :abandoned { return }'
 refused 'losing a token in an event' unmet-trait \
   'var other = EventLoop<Token>.new()' 'other.post(0, token)'
 refused 'taking a token apart' not-yours 'Token { .. } = take token'
 refused 'restoring twice' use-after-move "$restore" "$restore"
-refused 'restoring after abandoning' use-after-move 'events.abandon(token) catch _ {}' "$restore"
+refused 'restoring after abandoning' use-after-move "$abandon" "$restore"
 refused 'restoring after discarding' use-after-move 'discard(token)' "$restore"
 refused 'discarding twice' use-after-move 'discard(token)' 'discard(token)'
-refused 'copying a token' unmet-trait 'events.abandon(copy token) catch _ {}' "$restore"
+refused 'copying a token' unmet-trait 'discard(copy token)' "$restore"
 refused 'copying a loop' unmet-trait 'var twin = copy events' '_ = twin.next()' "$restore"
-refused 'forging a token' private-field 'events.abandon(Token {}) catch _ {}' "$restore"
+refused 'forging a token' private-field 'discard(Token {})' "$restore"
 refused 'reading a token' private-field '_ = token.hidden' "$restore"
 refused 'asking for its section' not-public '_ = token.section()' "$restore"
 refused 'comparing tokens' not-comparable '_ = token == token' "$restore"

@@ -16,7 +16,10 @@ fn main() {
   inner = events.mask(Mask.all().difference(Mask.all().excluding(63)))
   events.post(63, Connection { id: 7 })
   events.post(0, Connection { id: 8 })
-  events.abandon(outer) catch e { Log.line("{e}") }
+  var other = EventLoop<Connection>.new()
+  :refused(returned, why) = other.abandon(outer) else panic("the token isn't theirs")
+  Log.line("{why}")
+  :abandoned = events.abandon(returned) else panic("the token is ours")
   :restored = events.restore(inner) else panic("no inner section is open")
   discard(events.mask(Mask.empty()))
 

@@ -1,7 +1,7 @@
 // Runs ever larger backlogs and deeper nestings through the package, up to a million, and fails if
 // a call slows down. It compares each call with itself, so the machine's speed doesn't matter.
 
-import eventmask { EventLoop, Kind, Mask, Token }
+import eventmask { EventLoop, Kind, Mask, Token, discard }
 
 const smallest = 5_000
 const batch_size = 1_000
@@ -67,15 +67,15 @@ fn nest_and_unwind(edit timings: Timings, count: Int) {
     outer = events.mask(Mask.empty())
     inner = events.mask(Mask.empty())
     :refused(returned, :not_innermost) = events.restore(outer) else panic("inner is still open")
-    events.abandon(returned) catch _ { panic("the token is ours") }
+    :abandoned = events.abandon(returned) else panic("the token is ours")
     :restored = events.restore(inner) else panic("the innermost token was refused")
   })
 
   timings.time("refuse another loop's token", count, _ => {
     foreign = other.mask(Mask.empty())
     :refused(returned, :wrong_loop) = events.restore(foreign) else panic("the token isn't ours")
-    events.abandon(returned) catch _ { return }
-    panic("another loop's token was abandoned")
+    :refused(again, :wrong_loop) = events.abandon(returned) else panic("the token isn't ours")
+    discard(again)
   })
 
   timings.time("restore a nested section", count, _ => {
@@ -106,7 +106,7 @@ fn abandon_in(order: Order, edit timings: Timings, count: Int) {
   for _ in 0..count { tokens.push(events.mask(Mask.all())) }
   timings.time("abandon a section, {order}", count, n => {
     token = tokens[order.depth(n, count)].take() else panic("each section has one turn")
-    events.abandon(token) catch _ { panic("the token is ours") }
+    :abandoned = events.abandon(token) else panic("the token is ours")
   })
 
   for slot in take tokens {

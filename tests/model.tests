@@ -1,6 +1,6 @@
 // Runs generated steps on two loops, each beside a plain model that was written from the spec.
 
-import eventmask { Event, EventLoop, Kind, Mask, Token }
+import eventmask { Event, EventLoop, Kind, Mask, Token, discard }
 
 // With only four kinds, steps often name the same one.
 table Source | kind: Kind {
@@ -18,6 +18,7 @@ type Step =
   | restore_innermost
   | restore(u8)
   | abandon(u8)
+  | discard(u8)
   | restore_foreign
   | restore_on_other(u8)
   | abandon_on_other(u8)
@@ -35,7 +36,7 @@ fn Model.next(edit self) -> Event<Int>? {
 }
 
 // The package's loop and the tokens of its open sections, outermost first, beside the model. A
-// section has no token if that was abandoned on the other loop.
+// section has no token if that was discarded.
 unique type Pair { events: EventLoop<Int>, tokens: List<Token?>, model: Model }
 
 fn Pair.new() -> Pair {
@@ -86,9 +87,13 @@ fn Pair.take_step(edit self, step: Step, payload: Int, edit other: EventLoop<Int
     :abandon(pick) => if open > 0 {
       at = Int(pick) % open
       token = @tokens[at].take() else return
-      @events.abandon(token) catch _ { panic("the token is ours") }
+      :abandoned = @events.abandon(token) else panic("the token is ours")
       _ = @model.earlier.remove(at)
       @forget(at)
+    }
+    :discard(pick) => if open > 0 {
+      token = @tokens[Int(pick) % open].take() else return
+      discard(token)
     }
     :restore_foreign => {
       var fresh = EventLoop<Int>.new()
@@ -103,9 +108,10 @@ fn Pair.take_step(edit self, step: Step, payload: Int, edit other: EventLoop<Int
       @put_back(at, returned)
     }
     :abandon_on_other(pick) => if open > 0 {
-      token = @tokens[Int(pick) % open].take() else return
-      other.abandon(token) catch _ { return }
-      panic("the other loop accepted the token")
+      at = Int(pick) % open
+      token = @tokens[at].take() else return
+      :refused(returned, :wrong_loop) = other.abandon(token) else panic("the token isn't theirs")
+      @put_back(at, returned)
     }
   }
 }
@@ -123,7 +129,7 @@ fn Pair.abandon_the_rest(take self) {
   if tokens.pop() is some(some(_token)) { panic("the innermost section should have ended") }
   for slot in take tokens {
     token = take slot else continue
-    events.abandon(token) catch _ { panic("the token is ours") }
+    :abandoned = events.abandon(token) else panic("the token is ours")
   }
 }
 
