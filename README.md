@@ -59,10 +59,12 @@ A program that uses the package can have `must terminate` and `must only panic e
 - `next` delivers the oldest unmasked event, and `pending` counts those that are left. Over any run of calls, no event is lost or delivered twice, and each kind's come in arrival order.
 - Masking adds exactly the kinds that were asked for, and never unmasks one.
 - A restore is accepted exactly when its token's section is the loop's innermost open one, and then the mask is what it was when the token was issued, whatever calls came between. Any other restore changes nothing, and returns the token. It says `:wrong_loop` exactly when the token is another loop's.
-- Abandoning a token ends its own section and no other, and changes neither the mask nor the events. With another loop's token, it changes nothing, says `:wrong_loop` and returns the token.
+- An abandon is accepted exactly when its token's section is open on the loop. It then ends that section and no other, and changes neither the mask nor the events. Any other abandon, and so any with another loop's token, changes nothing, says `:wrong_loop` and returns the same token.
+- A token can always be abandoned on its own loop, whatever was done with other tokens meanwhile, and however often another loop has refused it.
+- Over any run of calls, a token that isn't discarded is used up exactly when its section ends.
 - A section's kinds stay masked for as long as it's open, whatever is done with other tokens.
 - A loop's id is a random draw from 2^63 − 1 numbers, and never changes.
-- No call on a loop panics, except that `post` and `mask` may when they add one to their count, which starts at zero (see below).
+- No call on a loop panics, except that `post` and `mask` may when they add one to their count, which starts at zero (see below). `discard` always returns.
 - `Mask.of`, `empty`, `all` and the set operations give exactly the kinds that they should. `first` gives the lowest, `kinds` lists them in ascending order, and two masks are equal exactly when they have the same kinds.
 
 Where the proofs stop:
@@ -71,6 +73,7 @@ Where the proofs stop:
 
 ## What's checked in other ways
 - The compiler refuses a program that forges, copies, inspects, prints or drops a token, or uses one twice. test/misuse.sh tries each, from a program that has added the package. The debug print `trace` does take a token, and shows nothing that's in it. A panic inside a section loses its token, and leaves the section open.
+- `discard` can't change a loop, since it isn't given one, and a token doesn't refer to one.
 - The wording of refusals, and how a mask prints, are only tested. So is what becomes of the outer tokens once one is discarded.
 - Two loops that hand each other their tokens are compared with a plain model, on generated steps.
 - Speed is only tested. test/scale.stet fails if a call typically takes over ten times as long with a million events or sections as with 5,000. It abandons sections in four orders.

@@ -1,10 +1,10 @@
 // What holds over any run of calls. This file is only here for its proofs: users can't import it.
 
-import ./eventmask { Event, EventLoop, Kind, Mask, Token }
+import ./eventmask { Event, EventLoop, Kind, Mask, Section, Token, discard }
 import ./nesting { section_of }
 
 // A number picks one of the tokens that the program holds.
-pub type Step = post(Kind, Int) | next | mask(Mask) | restore(Size) | abandon(Size)
+pub type Step = post(Kind, Int) | next | mask(Mask) | restore(Size) | abandon(Size) | discard(Size)
 
 // Makes one call on the loop, and returns the event if that delivered one.
 fn take_step(edit events: EventLoop<Int>, edit tokens: List<Token>, step: Step) -> Event<Int>? {
@@ -24,6 +24,7 @@ fn take_step(edit events: EventLoop<Int>, edit tokens: List<Token>, step: Step) 
         :refused(token, _) => tokens.push(token)
       }
     }
+    :discard(at) => if at < tokens.size { discard(tokens.remove(at)) }
   }
 
   none
@@ -99,5 +100,79 @@ pub fn run_section(
       others.push(returned)
       SectionHistory { delivered, is_restored: false }
     }
+  }
+}
+
+// Whatever is done with the other tokens meanwhile, and however often another loop refuses it, a
+// token can still be abandoned on its own loop. This returns whether it was.
+pub fn abandon_section(
+  edit events: EventLoop<Int>,
+  edit elsewhere: EventLoop<Int>,
+  edit others: List<Token>,
+  kinds: Mask,
+  steps: [Step],
+) -> Bool {
+  proved require elsewhere.id() != events.id()
+  proved require every other in others {
+    section_of(other).loop_id != events.id() or events.sections().has(section_of(other))
+  }
+
+  claim result
+  claim identical(elsewhere, old elsewhere)
+
+  var token = events.mask(kinds)
+  spec own = section_of(token)
+  for step in steps {
+    invariant section_of(token) == own and events.sections().has(own)
+    invariant every other in others { section_of(other) != own }
+    invariant identical(elsewhere, old elsewhere)
+
+    _ = take_step(edit events, edit others, step)
+    match elsewhere.abandon(token) {
+      :abandoned => return false
+      :refused(returned, _) => token = returned
+    }
+  }
+
+  match events.abandon(token) {
+    :abandoned => true
+    :refused(returned, _) => {
+      others.push(returned)
+      false
+    }
+  }
+}
+
+// How many tokens the program holds for a section, less the one that it needs if that's open here.
+spec fn spare_tokens(events: EventLoop<Int>, tokens: [Token], section: Section) -> Int {
+  held = tokens.count(token => section_of(token) == section)
+  if events.sections().has(section) { held - 1 } else { held }
+}
+
+// Unless it's discarded, a token is used up exactly when its section ends. So no open section is
+// left without its token, no token outlasts its section, and another loop's tokens are all kept.
+pub fn follow_tokens(edit events: EventLoop<Int>, edit tokens: List<Token>, steps: [Step]) {
+  claim every section: Section {
+    spare_tokens(events, tokens, section) <= spare_tokens(old events, old tokens, section)
+  }
+
+  claim if steps.all(step => step is not :discard(_)) {
+    every section: Section {
+      spare_tokens(events, tokens, section) == spare_tokens(old events, old tokens, section)
+    }
+  }
+
+  for at, step in steps {
+    invariant every section: Section {
+      spare_tokens(events, tokens, section) <= spare_tokens(old events, old tokens, section)
+    }
+
+    invariant if steps[..at].all(done => done is not :discard(_)) {
+      every section: Section {
+        spare_tokens(events, tokens, section) == spare_tokens(old events, old tokens, section)
+      }
+    }
+
+    _ = take_step(edit events, edit tokens, step)
   }
 }

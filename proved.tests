@@ -18,3 +18,22 @@ test "a section's run delivers the other kinds, and restores once the inner sect
     :abandoned = events.abandon(token) else panic("the token is ours")
   }
 }
+
+test "a token that another loop refused after each step is abandoned on its own" {
+  var events = EventLoop<Int>.new(), elsewhere = EventLoop<Int>.new(), others = List<Token>()
+  steps: List<Step> = [:post(0, 10), :mask(Mask.of([1])), :discard(0)]
+  expect abandon_section(edit events, edit elsewhere, edit others, Mask.of([0]), steps)
+  expect events.current_mask() == Mask.of([0, 1]) and events.pending(0) == 1
+  for _token in take others { panic("the inner token was discarded") }
+}
+
+test "a run uses up the loop's own tokens, and keeps another loop's" {
+  var events = EventLoop<Int>.new(), elsewhere = EventLoop<Int>.new(), tokens = List<Token>()
+  tokens.push(elsewhere.mask(Mask.empty()))
+  steps: List<Step> = [:mask(Mask.of([0])), :abandon(1), :abandon(0), :restore(0)]
+  follow_tokens(edit events, edit tokens, steps)
+  expect tokens.size == 1 and events.current_mask() == Mask.of([0])
+  for token in take tokens {
+    :restored = elsewhere.restore(token) else panic("it's the other loop's only token")
+  }
+}
