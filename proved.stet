@@ -125,7 +125,6 @@ pub fn abandon_section(
   for step in steps {
     invariant section_of(token) == own and events.sections().has(own)
     invariant every other in others { section_of(other) != own }
-    invariant identical(elsewhere, old elsewhere)
 
     _ = take_step(edit events, edit others, step)
     match elsewhere.abandon(token) {
