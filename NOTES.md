@@ -4,8 +4,8 @@
 None.
 
 ## Rules that must always hold
-1. I'm never handed an event while its kind is masked, and the other kinds keep flowing.
-2. No event is lost or delivered twice, and events of one kind reach me in the order they arrived.
+1. No event is delivered while its kind is masked, and the other kinds keep flowing.
+2. No payload vanishes or comes twice. Each that I post is still pending, or was delivered, or was handed back to me, and those of one kind are delivered in the order that I posted them.
 3. Masking adds the kinds that I asked for, and never unmasks one.
 4. Restoring my token brings back exactly the mask from when it was issued.
 5. A token is restored only once, and only while it's the innermost one outstanding on its own loop. Any other restore is refused and changes nothing.
@@ -15,9 +15,16 @@ None.
 9. Unless I discard it, my token is used up exactly when its section ends.
 10. An abandon is refused on the wrong loop, and never on the token's own, where it ends that section and unmasks nothing.
 11. Discarding a token always succeeds, and changes no loop.
+12. A kind never has more events pending than its limit.
+13. Every post that wasn't refused is counted in exactly one event, whether that's pending, delivered or pushed out.
+14. A payload is handed back only as the answer to my own post of its kind, when that kind is full. That isn't delivering, so it happens whether or not the kind is masked.
+15. A refused post or a refused limit changes nothing.
+16. Setting, changing or removing a limit never touches a pending event or its count. Beginning or ending a section never changes a limit.
 
 ## Other rules
 - A loop's id is 63 random bits, so two loops could share one, with a chance of about 1 in 9 × 10^18 for each pair.
 - Abandoning an outer token doesn't change what the tokens inside it restore.
 - An empty mask, or one that adds nothing new, still opens a section that has to be ended in order.
 - A mask prints as its kinds in ascending order, as in `[0, 2]`.
+- Removing a limit from a kind that has none succeeds, and changes nothing.
+- An event keeps its count when its kind's way changes, so a kind that no longer merges can still deliver or push out a count above 1.
