@@ -21,8 +21,8 @@ fn main() {
   var events = EventLoop<Text>.new()
 
   token = events.mask(Mask.of([timer]))
-  events.post(timer, "tick")
-  events.post(input, "key")
+  _ = events.post(timer, "tick")
+  _ = events.post(input, "key")
   handle_ready(edit events)  // This prints "key", and the tick waits.
 
   :restored = events.restore(token) else panic("no inner section is open")

@@ -8,12 +8,32 @@ pub data Entry<T: Owned> { arrival: Int, payload: T }
 
 pub data Event<T: Owned> { kind: Kind, payload: T }
 
+pub type PostOutcome<T: Owned> = added | refused(T)
+
+// What a post does when its kind is full.
+pub type WhenFull = refuse
+
+// `size` is the most events of a kind that may be pending.
+pub data Limit { size: Int, when_full: WhenFull }
+
+pub type LimitRefusal = under_one | under_pending
+
+pub LimitRefusal is Shown {
+  fn text(self) -> LogLine {
+    match self {
+      :under_one => "the limit is under 1"
+      :under_pending => "the limit is under the number of events that are pending"
+    }
+  }
+}
+
 // Each kind has its own queue, so a pile of masked events costs the other kinds nothing.
 pub type Backlog<T: Owned> {
   queues: List<Deque<Entry<T>>>,
+  limits: List<Limit?>,
   occupied: Mask,
   pub readonly arrivals: Int,
-} where queues.size == kind_count
+} where queues.size == kind_count and limits.size == kind_count
   claim every kind: Kind { @occupied.has(kind) == (@queues[kind].size > 0) }
   claim every kind: Kind { is_in_order(@queues[kind].items(), @arrivals) }
 
@@ -31,7 +51,8 @@ pub fn Backlog.new() -> Backlog<T> {
   claim result.arrivals == 0
 
   queues = List.filled_by(kind_count, _ => Deque<Entry<T>>())
-  Backlog { queues, occupied: Mask.empty(), arrivals: 0 }
+  limits: List<Limit?> = List.filled(kind_count, none)
+  Backlog { queues, limits, occupied: Mask.empty(), arrivals: 0 }
 }
 
 pub fn Backlog.count(self, kind: Kind) -> Size {
@@ -40,7 +61,28 @@ pub fn Backlog.count(self, kind: Kind) -> Size {
   @queues[kind].size
 }
 
-pub fn Backlog.push(edit self, kind: Kind, take payload: T) {
+pub fn Backlog.limit(self, kind: Kind) -> Limit? { @limits[kind] }
+
+pub fn Backlog.set_limit(edit self, kind: Kind, limit: Limit) fails LimitRefusal {
+  if limit.size < 1 { fail :under_one }
+  if limit.size < @count(kind) { fail :under_pending }
+  @limits[kind] = limit
+}
+
+pub fn Backlog.remove_limit(edit self, kind: Kind) { @limits[kind] = none }
+
+pub fn Backlog.post(edit self, kind: Kind, take payload: T) -> PostOutcome<T> {
+  if @limit(kind) is some(limit) and @count(kind) >= limit.size {
+    match limit.when_full {
+      :refuse => :refused(payload)
+    }
+  } else {
+    @push(kind, payload)
+    :added
+  }
+}
+
+fn Backlog.push(edit self, kind: Kind, take payload: T) {
   spec entry = Entry { arrival: old @arrivals, payload: old payload }
 
   claim @arrivals == old @arrivals + 1

@@ -21,6 +21,10 @@ import ./sections
 pub type Kind = mask.Kind
 pub type Mask = mask.Mask
 pub type Event<T: Owned> = backlog.Event<T>
+pub type PostOutcome<T: Owned> = backlog.PostOutcome<T>
+pub type Limit = backlog.Limit
+pub type WhenFull = backlog.WhenFull
+pub type LimitRefusal = backlog.LimitRefusal
 pub type Token = nesting.Token
 pub type Outcome = nesting.Outcome
 pub type AbandonOutcome = nesting.AbandonOutcome
@@ -30,8 +34,8 @@ pub type Refusal = nesting.Refusal
 pub unique type EventLoop<T: Owned> { nesting: Nesting, backlog: Backlog<T> }
   claim every method { @id() == (old self).id() }
 
-// Returns a loop with nothing masked and nothing pending. It draws a random id, by which it tells
-// its own tokens from those of other loops.
+// Returns a loop with nothing masked, nothing pending and no limits. It draws a random id, by which
+// it tells its own tokens from those of other loops.
 pub fn EventLoop.new() -> EventLoop<T> uses Random.bytes {
   claim result.current_mask() == Mask.empty() and result.sections().is_empty()
   claim every kind: Kind { result.pending(kind) == 0 }
@@ -63,8 +67,32 @@ pub fn EventLoop.pending(self, kind: Kind) -> Size {
   @backlog.count(kind)
 }
 
-// Records that an event has arrived. It waits behind the earlier events of its kind.
-pub fn EventLoop.post(edit self, kind: Kind, take payload: T) {
+// Returns a kind's limit, or none if it has no limit.
+pub fn EventLoop.limit(self, kind: Kind) -> Limit? {
+  claim never panics
+
+  @backlog.limit(kind)
+}
+
+// Lets a kind have at most `size` events pending, in place of any earlier limit. If `size` is under
+// 1, or else under the number that are pending now, this fails and changes nothing.
+pub fn EventLoop.set_limit(edit self, kind: Kind, size: Int, when_full: WhenFull)
+    fails LimitRefusal {
+  claim never panics
+
+  @backlog.set_limit(kind, Limit { size, when_full })
+}
+
+// Lets a kind have any number of events pending, whether or not it had a limit.
+pub fn EventLoop.remove_limit(edit self, kind: Kind) {
+  claim never panics
+
+  @backlog.remove_limit(kind)
+}
+
+// Records that an event has arrived. It waits behind every pending event, unless its kind is full.
+// Then the kind's limit says what happens, masked or not, and the outcome hands a payload back.
+pub fn EventLoop.post(edit self, kind: Kind, take payload: T) -> PostOutcome<T> {
   claim never panics except [counter.next]
   claim @pending(kind) == (old self).pending(kind) + 1
   claim identical(@waiting(kind)[..(old self).pending(kind)], (old self).waiting(kind))
@@ -80,7 +108,7 @@ pub fn EventLoop.post(edit self, kind: Kind, take payload: T) {
 
   claim identical(@nesting, old @nesting)
 
-  @backlog.push(kind, payload)
+  @backlog.post(kind, payload)
 }
 
 // Delivers the oldest event whose kind isn't masked, or returns none if there isn't one. The mask

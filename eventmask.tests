@@ -16,8 +16,8 @@ fn finish(edit events: EventLoop<Text>, take token: Token) {
 fn hold_tick_and_key(edit events: EventLoop<Text>) -> (Token, Token) {
   outer = events.mask(Mask.of([0]))
   inner = events.mask(Mask.of([1]))
-  events.post(0, "tick")
-  events.post(1, "key")
+  expect events.post(0, "tick") is :added
+  expect events.post(1, "key") is :added
   (outer, inner)
 }
 
@@ -25,10 +25,10 @@ test "each restore releases only the kinds that its section added" {
   var events = EventLoop<Text>.new()
   outer = events.mask(Mask.of([timer]))
   inner = events.mask(Mask.of([timer, child_exit]))
-  events.post(timer, "tick 1")
-  events.post(child_exit, "exit")
-  events.post(input, "key")
-  events.post(timer, "tick 2")
+  expect events.post(timer, "tick 1") is :added
+  expect events.post(child_exit, "exit") is :added
+  expect events.post(input, "key") is :added
+  expect events.post(timer, "tick 2") is :added
   expect drain(edit events) == ["key"]
   expect events.pending(timer) == 2 and events.pending(child_exit) == 1
 
@@ -44,7 +44,7 @@ test "each restore releases only the kinds that its section added" {
 
 test "an event that arrived before its kind was masked waits too" {
   var events = EventLoop<Text>.new()
-  events.post(timer, "tick")
+  expect events.post(timer, "tick") is :added
   expect events.pending(timer) == 1
   token = events.mask(Mask.all())
   expect events.next() is none
@@ -55,10 +55,10 @@ test "an event that arrived before its kind was masked waits too" {
 test "a new event doesn't overtake one that was just released" {
   var events = EventLoop<Text>.new()
   token = events.mask(Mask.of([timer]))
-  events.post(timer, "held")
+  expect events.post(timer, "held") is :added
   finish(edit events, token)
-  events.post(timer, "new")
-  events.post(input, "key")
+  expect events.post(timer, "new") is :added
+  expect events.post(input, "key") is :added
   expect drain(edit events) == ["held", "new", "key"]
 }
 
@@ -66,7 +66,7 @@ test "a refused restore releases nothing" {
   var events = EventLoop<Text>.new()
   outer = events.mask(Mask.of([timer]))
   inner = events.mask(Mask.empty())
-  events.post(timer, "tick")
+  expect events.post(timer, "tick") is :added
   :refused(returned, why) = events.restore(outer) else panic("inner is still open")
   expect "{why}" == "a section inside the token's is still open"
   expect events.current_mask() == Mask.of([timer]) and drain(edit events) == []
@@ -99,7 +99,7 @@ test "an abandoned section's kinds stay masked until an outer one is restored" {
   var events = EventLoop<Text>.new()
   outer = events.mask(Mask.of([timer]))
   inner = events.mask(Mask.of([input]))
-  events.post(input, "key")
+  expect events.post(input, "key") is :added
   :abandoned = events.abandon(inner) else panic("the token is ours")
   expect events.current_mask() == Mask.of([timer, input]) and drain(edit events) == []
   finish(edit events, outer)
@@ -196,9 +196,9 @@ test "a discarded token's section holds up only the sections outside it" {
   outer = ours.mask(Mask.of([timer]))
   middle = ours.mask(Mask.of([child_exit]))
   inner = ours.mask(Mask.of([input]))
-  ours.post(timer, "tick")
-  ours.post(child_exit, "exit")
-  ours.post(input, "key")
+  expect ours.post(timer, "tick") is :added
+  expect ours.post(child_exit, "exit") is :added
+  expect ours.post(input, "key") is :added
   discard(middle)
   expect drain(edit ours) == []
 
@@ -212,7 +212,7 @@ test "a discarded token's section holds up only the sections outside it" {
 
   // Later sections work too, though they can't unmask what the other two masked.
   later = ours.mask(Mask.all())
-  ours.post(input, "another key")
+  expect ours.post(input, "another key") is :added
   finish(edit ours, later)
   expect ours.current_mask() == Mask.of([timer, child_exit])
   expect drain(edit ours) == ["another key"]
@@ -228,7 +228,7 @@ test "a program can be rid of a token whose loop is gone" {
   orphan = token_of_a_dropped_loop()
   var events = EventLoop<Text>.new()
   token = events.mask(Mask.of([5]))
-  events.post(5, "held")
+  expect events.post(5, "held") is :added
   :refused(returned, why) = events.restore(orphan) else panic("the token isn't this loop's")
   expect why == :wrong_loop
   discard(abandon_wrongly(edit events, returned))
@@ -259,6 +259,6 @@ unique type Connection { id: Int }
 
 test "an event can carry something that can't be copied" {
   var events = EventLoop<Connection>.new()
-  events.post(input, Connection { id: 7 })
+  expect events.post(input, Connection { id: 7 }) is :added
   expect events.next() is some(event) and event.payload.id == 7
 }

@@ -9,7 +9,7 @@ pub type Step = post(Kind, Int) | next | mask(Mask) | restore(Size) | abandon(Si
 // Makes one call on the loop, and returns the event if that delivered one.
 fn take_step(edit events: EventLoop<Int>, edit tokens: List<Token>, step: Step) -> Event<Int>? {
   match step {
-    :post(kind, payload) => events.post(kind, payload)
+    :post(kind, payload) => _ = events.post(kind, payload)
     :next => return events.next()
     :mask(kinds) => tokens.push(events.mask(kinds))
     :restore(at) => if at < tokens.size {

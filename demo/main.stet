@@ -18,9 +18,9 @@ fn handle_ready(edit events: EventLoop<Text>) {
 fn start_worker(edit events: EventLoop<Text>) {
   token = events.mask(Mask.of([child_exit]))
   Console.print("starting a worker")
-  events.post(child_exit, "the worker exited")
-  events.post(timer, "second tick")
-  events.post(input, "a request came in")
+  _ = events.post(child_exit, "the worker exited")
+  _ = events.post(timer, "second tick")
+  _ = events.post(input, "a request came in")
   handle_ready(edit events)
 
   :restored = events.restore(token) else panic("no inner section is open")
@@ -33,7 +33,7 @@ fn main() {
 
   token = events.mask(Mask.of([timer]))
   Console.print("reloading the settings")
-  events.post(timer, "first tick")
+  _ = events.post(timer, "first tick")
   handle_ready(edit events)
   start_worker(edit events)
 

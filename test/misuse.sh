@@ -50,7 +50,7 @@ refused 'returning from a refused abandon' not-finished \
   ':abandoned = events.abandon(token) else return'
 refused 'only testing an abandon' not-finished 'if events.abandon(token) is :abandoned { return }'
 refused 'losing a token in an event' unmet-trait \
-  'var other = EventLoop<Token>.new()' 'other.post(0, token)'
+  'var other = EventLoop<Token>.new()' '_ = other.post(0, token)'
 refused 'taking a token apart' not-yours 'Token { .. } = take token'
 refused 'restoring twice' use-after-move "$restore" "$restore"
 refused 'restoring after abandoning' use-after-move "$abandon" "$restore"
@@ -66,6 +66,9 @@ refused 'printing a token' not-printable 'Console.print("{token}")' "$restore"
 refused 'reaching into a loop' private-field '_ = events.nesting' "$restore"
 refused "listing a loop's sections" proof-only-function '_ = events.sections()' "$restore"
 refused "asking for a loop's id" proof-only-function '_ = events.id()' "$restore"
+
+# An answer can hold a payload that its owner has to deal with.
+refused 'posting as a statement' unused-value 'events.post(0, 1)' "$restore"
 
 top='type Oops {}'
 refused 'failing inside a section' not-finished \

@@ -14,8 +14,8 @@ fn main() {
   var events = EventLoop<Connection>.new()
   outer = events.mask(Mask.of([1]).including(2).union(Mask.empty()))
   inner = events.mask(Mask.all().difference(Mask.all().excluding(63)))
-  events.post(63, Connection { id: 7 })
-  events.post(0, Connection { id: 8 })
+  _ = events.post(63, Connection { id: 7 })
+  _ = events.post(0, Connection { id: 8 })
   var other = EventLoop<Connection>.new()
   :refused(returned, why) = other.abandon(outer) else panic("the token isn't theirs")
   Log.line("{why}")

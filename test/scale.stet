@@ -32,9 +32,10 @@ fn Timings.time(edit self, what: Str, count: Int, call: fn(Int)) {
 fn hold_and_release(edit timings: Timings, count: Int) {
   var events = EventLoop<Int>.new()
   token = events.mask(Mask.all().excluding(flowing))
-  timings.time("hold an event of one of 63 kinds", count, n => events.post(n % flowing, n))
+  timings.time("hold an event of one of 63 kinds", count, n => { _ = events.post(n % flowing, n) })
+
   timings.time("deliver an event past them", count, n => {
-    events.post(flowing, n)
+    _ = events.post(flowing, n)
     if events.next()?.payload != n { panic("the unmasked kind was held up") }
   })
 

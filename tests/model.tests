@@ -1,6 +1,8 @@
 // Runs generated steps on two loops, each beside a plain model that was written from the spec.
 
-import eventmask { Event, EventLoop, Kind, Mask, Token, discard }
+import eventmask {
+  Event, EventLoop, Kind, Limit, LimitRefusal, Mask, PostOutcome, Token, WhenFull, discard,
+}
 
 // With only four kinds, steps often name the same one.
 table Source | kind: Kind {
@@ -10,9 +12,14 @@ table Source | kind: Kind {
   input      | 63
 }
 
-// A number picks one of the loop's open sections. The last two hand its token to the other loop.
+// Small limits often fill up, and are often refused.
+type SmallSize = Int where -1 <= it <= 3
+
+// A u8 picks one of the loop's open sections. The last two hand its token to the other loop.
 type Step =
   | post(Source)
+  | set_limit(Source, SmallSize, WhenFull)
+  | remove_limit(Source)
   | next
   | mask(List<Source>)
   | restore_innermost
@@ -29,10 +36,41 @@ type Model {
   masked: Set<Kind> = Set(),
   earlier: List<Set<Kind>> = [],  // This has the mask from before each open section.
   pending: List<Event<Int>> = [],
+  limits: Map<Kind, Limit> = Map(),
+}
+
+fn Model.count(self, kind: Kind) -> Int { @pending.count(event => event.kind == kind) }
+
+fn Model.set_limit(edit self, kind: Kind, size: Int, when_full: WhenFull) -> LimitRefusal? {
+  if size <= 0 { return :under_one }
+  if @count(kind) > size { return :under_pending }
+  @limits[kind] = Limit { size, when_full }
+  none
+}
+
+fn Model.post(edit self, kind: Kind, payload: Int) -> PostOutcome<Int> {
+  if @limits.get(kind)?.size != @count(kind) {
+    @pending.push(Event { kind, payload })
+    return :added
+  }
+
+  match @limits[kind].when_full {
+    :refuse => :refused(payload)
+  }
 }
 
 fn Model.next(edit self) -> Event<Int>? {
   @pending.remove(try @pending.find_where(event => not @masked.has(event.kind)))
+}
+
+fn try_limit(
+  edit events: EventLoop<Int>,
+  kind: Kind,
+  size: Int,
+  when_full: WhenFull,
+) -> LimitRefusal? {
+  events.set_limit(kind, size, when_full) catch why { return why }
+  none
 }
 
 // The package's loop and the tokens of its open sections, outermost first, beside the model. A
@@ -72,8 +110,15 @@ fn Pair.take_step(edit self, step: Step, payload: Int, edit other: EventLoop<Int
   open = @tokens.size
   match step {
     :post(source) => {
-      @events.post(source.kind, payload)
-      @model.pending.push(Event { kind: source.kind, payload })
+      expect @events.post(source.kind, payload) == @model.post(source.kind, payload)
+    }
+    :set_limit(source, size, when_full) => {
+      expected = @model.set_limit(source.kind, size, when_full)
+      expect try_limit(edit @events, source.kind, size, when_full) == expected
+    }
+    :remove_limit(source) => {
+      @events.remove_limit(source.kind)
+      _ = @model.limits.swap_remove(source.kind)
     }
     :next => if @events.next() != @model.next() { panic("the wrong event was delivered") }
     :mask(sources) => {
@@ -119,7 +164,8 @@ fn Pair.take_step(edit self, step: Step, payload: Int, edit other: EventLoop<Int
 fn Pair.expect_agreement(self) {
   expect @events.current_mask().kinds() == @model.masked.keys().sorted()
   for source in Source.all {
-    expect @events.pending(source.kind) == @model.pending.count(event => event.kind == source.kind)
+    expect @events.pending(source.kind) == @model.count(source.kind)
+    expect @events.limit(source.kind) == @model.limits.get(source.kind)
   }
 }
 
