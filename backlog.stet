@@ -8,10 +8,10 @@ pub data Entry<T: Owned> { arrival: Int, payload: T }
 
 pub data Event<T: Owned> { kind: Kind, payload: T }
 
-pub type PostOutcome<T: Owned> = added | refused(T)
+pub type PostOutcome<T: Owned> = added | refused(T) | pushed_out(Event<T>)
 
 // What a post does when its kind is full.
-pub type WhenFull = refuse
+pub type WhenFull = refuse | push_out
 
 // `size` is the most events of a kind that may be pending.
 pub data Limit { size: Int, when_full: WhenFull }
@@ -75,6 +75,12 @@ pub fn Backlog.post(edit self, kind: Kind, take payload: T) -> PostOutcome<T> {
   if @limit(kind) is some(limit) and @count(kind) >= limit.size {
     match limit.when_full {
       :refuse => :refused(payload)
+      :push_out => {
+        // This comes first, so that the queue never needs room for more than its limit.
+        oldest = @pop_kind(kind)
+        @push(kind, payload)
+        :pushed_out(oldest)
+      }
     }
   } else {
     @push(kind, payload)
@@ -112,7 +118,11 @@ pub fn Backlog.pop(edit self, skipped: Mask) -> Event<T>? {
     }
   }
 
-  kind = try @oldest_kind(@occupied.difference(skipped))
+  @pop_kind(try @oldest_kind(@occupied.difference(skipped)))
+}
+
+// Removes and returns the oldest event of a kind that has one.
+fn Backlog.pop_kind(edit self, kind: Kind) -> Event<T> {
   entry = @queues[kind].pop_front() else panic("an occupied kind has an event")
   if @queues[kind].is_empty() { @occupied = @occupied.excluding(kind) }
   Event { kind, payload: take entry.payload }

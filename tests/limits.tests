@@ -32,6 +32,27 @@ test "a full kind refuses a post until an event is taken" {
   expect drain(edit events) == ["b", "key", "c"]
 }
 
+test "an event that pushes another out waits behind every pending event" {
+  var events = EventLoop<Text>.new()
+  events.set_limit(timer, 1, :push_out)
+  token = events.mask(Mask.of([timer]))
+  add(edit events, timer, ["t1"])
+  add(edit events, input, ["key"])
+  expect events.post(timer, "t2") == :pushed_out(Event { kind: timer, payload: "t1" })
+  expect events.post(timer, "t3") == :pushed_out(Event { kind: timer, payload: "t2" })
+  finish(edit events, token)
+  expect drain(edit events) == ["key", "t3"]
+}
+
+test "a post pushes out the oldest event of its own kind, and not the oldest of all" {
+  var events = EventLoop<Text>.new()
+  events.set_limit(incoming, 2, :push_out)
+  add(edit events, input, ["key"])
+  add(edit events, incoming, ["a", "b"])
+  expect events.post(incoming, "c") == :pushed_out(Event { kind: incoming, payload: "a" })
+  expect drain(edit events) == ["key", "b", "c"]
+}
+
 test "a limit that's refused says why, and changes nothing" {
   var events = EventLoop<Text>.new()
   add(edit events, incoming, ["a", "b", "c"])

@@ -56,6 +56,11 @@ fn Model.post(edit self, kind: Kind, payload: Int) -> PostOutcome<Int> {
 
   match @limits[kind].when_full {
     :refuse => :refused(payload)
+    :push_out => {
+      oldest = @pending.find_where(event => event.kind == kind) else panic("the kind is full")
+      @pending.push(Event { kind, payload })
+      :pushed_out(@pending.remove(oldest))
+    }
   }
 }
 
