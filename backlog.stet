@@ -4,14 +4,15 @@ import ./counter
 import ./mask { Kind, Mask, kind_count }
 
 // `arrival` counts the events that came before this one, of any kind.
-pub data Entry<T: Owned> { arrival: Int, payload: T }
+pub data Entry<T: Owned> { arrival: Int, payload: T, count: Int }
 
-pub data Event<T: Owned> { kind: Kind, payload: T }
+// `count` is how many posts the event stands for: 1, plus 1 for each that was merged into it.
+pub data Event<T: Owned> { kind: Kind, payload: T, count: Int = 1 }
 
-pub type PostOutcome<T: Owned> = added | refused(T) | pushed_out(Event<T>)
+pub type PostOutcome<T: Owned> = added | refused(T) | pushed_out(Event<T>) | merged(T)
 
 // What a post does when its kind is full.
-pub type WhenFull = refuse | push_out
+pub type WhenFull = refuse | push_out | merge
 
 // `size` is the most events of a kind that may be pending.
 pub data Limit { size: Int, when_full: WhenFull }
@@ -81,6 +82,7 @@ pub fn Backlog.post(edit self, kind: Kind, take payload: T) -> PostOutcome<T> {
         @push(kind, payload)
         :pushed_out(oldest)
       }
+      :merge => :merged(@merge(kind, payload))
     }
   } else {
     @push(kind, payload)
@@ -89,7 +91,7 @@ pub fn Backlog.post(edit self, kind: Kind, take payload: T) -> PostOutcome<T> {
 }
 
 fn Backlog.push(edit self, kind: Kind, take payload: T) {
-  spec entry = Entry { arrival: old @arrivals, payload: old payload }
+  spec entry = Entry { arrival: old @arrivals, payload: old payload, count: 1 }
 
   claim @arrivals == old @arrivals + 1
   claim identical(@waiting(kind), (old self).waiting(kind) + [entry])
@@ -97,9 +99,16 @@ fn Backlog.push(edit self, kind: Kind, take payload: T) {
     other == kind or identical(@waiting(other), (old self).waiting(other))
   }
 
-  @queues[kind].push_back(Entry { arrival: @arrivals, payload })
+  @queues[kind].push_back(Entry { arrival: @arrivals, payload, count: 1 })
   @occupied = @occupied.including(kind)
   @arrivals = counter.next(@arrivals)
+}
+
+// Gives a kind's newest event a new payload, and returns its old one. The event keeps its place.
+fn Backlog.merge(edit self, kind: Kind, take payload: T) -> T {
+  edit newest = @queues[kind].last() else panic("a full kind has an event")
+  newest.count = counter.next(newest.count)
+  replace(edit newest.payload, payload)
 }
 
 // Removes and returns the oldest event whose kind isn't in `skipped`.
@@ -125,7 +134,7 @@ pub fn Backlog.pop(edit self, skipped: Mask) -> Event<T>? {
 fn Backlog.pop_kind(edit self, kind: Kind) -> Event<T> {
   entry = @queues[kind].pop_front() else panic("an occupied kind has an event")
   if @queues[kind].is_empty() { @occupied = @occupied.excluding(kind) }
-  Event { kind, payload: take entry.payload }
+  Event { kind, payload: take entry.payload, count: entry.count }
 }
 
 // Whether this is `before` without `event`, which was at the front of its kind's queue.

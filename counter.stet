@@ -1,7 +1,7 @@
-// Numbers events and sections.
+// Numbers events and sections, and counts the posts that an event stands for.
 
-// A count that wrapped would put events out of order, or give two sections one number. This is a
-// function of its own so that a claim can allow this panic and no other.
+// A count that wrapped would put events out of order, give two sections one number or lose posts.
+// This is a function of its own so that a claim can allow this panic and no other.
 pub fn next(count: Int) -> Int {
   claim result == count + 1
 

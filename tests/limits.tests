@@ -11,9 +11,14 @@ fn add(edit events: EventLoop<Text>, kind: Kind, payloads: [Str]) {
   for payload in payloads { expect events.post(kind, payload) == :added }
 }
 
+// Takes the events that are ready, which each have to stand for one post.
 fn drain(edit events: EventLoop<Text>) -> List<Text> {
   var payloads = List<Text>()
-  while events.next() is some(event) { payloads.push(take event.payload) }
+  while events.next() is some(event) {
+    expect event.count == 1
+    payloads.push(take event.payload)
+  }
+
   payloads
 }
 
@@ -53,6 +58,50 @@ test "a post pushes out the oldest event of its own kind, and not the oldest of 
   expect drain(edit events) == ["key", "b", "c"]
 }
 
+test "a merged event keeps its place, and counts its posts" {
+  var events = EventLoop<Text>.new()
+  events.set_limit(timer, 1, :merge)
+  token = events.mask(Mask.of([timer]))
+  add(edit events, timer, ["t1"])
+  add(edit events, input, ["key"])
+  expect events.post(timer, "t2") == :merged("t1")
+  expect events.post(timer, "t3") == :merged("t2")
+  expect events.pending(timer) == 1
+
+  finish(edit events, token)
+  expect events.next() == Event { kind: timer, payload: "t3", count: 3 }
+  expect events.next() == Event { kind: input, payload: "key", count: 1 }
+  expect events.next() is none
+  add(edit events, timer, ["t4"])
+  expect events.next() == Event { kind: timer, payload: "t4", count: 1 }
+}
+
+test "a post merges into the newest event, which keeps its count when it's pushed out" {
+  var events = EventLoop<Text>.new()
+  events.set_limit(incoming, 2, :merge)
+  add(edit events, incoming, ["a"])
+  add(edit events, input, ["key"])
+  add(edit events, incoming, ["b"])
+  expect events.post(incoming, "c") == :merged("b")
+  expect events.post(incoming, "d") == :merged("c")
+
+  events.set_limit(incoming, 2, :push_out)
+  expect events.post(incoming, "e") == :pushed_out(Event { kind: incoming, payload: "a", count: 1 })
+  expect events.post(incoming, "f") == :pushed_out(Event { kind: incoming, payload: "d", count: 3 })
+  expect drain(edit events) == ["key", "e", "f"]
+}
+
+test "an event keeps its count when its limit is removed" {
+  var events = EventLoop<Text>.new()
+  events.set_limit(timer, 1, :merge)
+  add(edit events, timer, ["t1"])
+  expect events.post(timer, "t2") == :merged("t1")
+  for _ in 0..2 { events.remove_limit(timer) }
+  add(edit events, timer, ["t3"])
+  expect events.next() == Event { kind: timer, payload: "t2", count: 2 }
+  expect drain(edit events) == ["t3"]
+}
+
 test "a limit that's refused says why, and changes nothing" {
   var events = EventLoop<Text>.new()
   add(edit events, incoming, ["a", "b", "c"])
@@ -63,7 +112,7 @@ test "a limit that's refused says why, and changes nothing" {
 
   events.set_limit(incoming, 3, :refuse)
   expect events.post(incoming, "d") == :refused("d")
-  expect events.set_limit(incoming, 2, :refuse) fails :under_pending
+  expect events.set_limit(incoming, 2, :merge) fails :under_pending
   expect events.limit(incoming) == Limit { size: 3, when_full: :refuse }
 
   events.remove_limit(incoming)
@@ -99,4 +148,23 @@ test "the largest limit reserves no memory" {
   expect events.limit(timer) == Limit { size: Int.max_value(), when_full: :refuse }
   add(edit events, timer, ["t1", "t2"])
   expect drain(edit events) == ["t1", "t2"]
+}
+
+unique type Connection { id: Int }
+
+test "each way hands back a payload that can't be copied" {
+  var events = EventLoop<Connection>.new()
+  events.set_limit(0, 1, :refuse)
+  events.set_limit(31, 1, :push_out)
+  events.set_limit(63, 1, :merge)
+  expect events.post(0, Connection { id: 1 }) is :added
+  expect events.post(0, Connection { id: 2 }) is :refused(back) and back.id == 2
+  expect events.post(31, Connection { id: 3 }) is :added
+  expect events.post(31, Connection { id: 4 }) is :pushed_out(event) and event.payload.id == 3
+  expect events.post(63, Connection { id: 5 }) is :added
+  expect events.post(63, Connection { id: 6 }) is :merged(back) and back.id == 5
+
+  var delivered = List<(Kind, Int, Int)>()
+  while events.next() is some(event) { delivered.push((event.kind, event.payload.id, event.count)) }
+  expect delivered == [(0, 1, 1), (31, 4, 1), (63, 6, 2)]
 }

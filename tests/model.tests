@@ -61,6 +61,12 @@ fn Model.post(edit self, kind: Kind, payload: Int) -> PostOutcome<Int> {
       @pending.push(Event { kind, payload })
       :pushed_out(@pending.remove(oldest))
     }
+    :merge => {
+      newest = @pending.find_last_where(event => event.kind == kind) else panic("the kind is full")
+      before = @pending[newest]
+      @pending[newest] = Event { kind, payload, count: before.count + 1 }
+      :merged(before.payload)
+    }
   }
 }
 
@@ -184,7 +190,7 @@ fn Pair.abandon_the_rest(take self) {
   }
 }
 
-test "two loops agree with a plain model" (steps: List<(Side, Step)>) {
+fn expect_agreement_on(steps: [(Side, Step)]) {
   var left = Pair.new(), right = Pair.new()
 
   // Every run ends by unwinding its sections, and taking all that they held back.
@@ -202,4 +208,21 @@ test "two loops agree with a plain model" (steps: List<(Side, Step)>) {
 
   left.abandon_the_rest()
   right.abandon_the_rest()
+}
+
+test "two loops agree with a plain model" (steps: List<(Side, Step)>) { expect_agreement_on(steps) }
+
+// Among all the other steps a kind seldom fills up, so here each one is followed by some posts.
+test "a busy loop with limits agrees with the model" (
+  limits: [(SmallSize, WhenFull); 4],
+  rounds: List<(Step, [Source; 3])>,
+) {
+  var steps = List<Step>()
+  for at, (size, when_full) in limits { steps.push(:set_limit(Source.all[at], size, when_full)) }
+  for (step, sources) in rounds {
+    steps.push(step)
+    for source in sources { steps.push(:post(source)) }
+  }
+
+  expect_agreement_on(steps.map(step => (Side.left, step)))
 }
