@@ -1,7 +1,7 @@
 // Runs ever larger backlogs and deeper nestings through the package, up to a million, and fails if
 // a call slows down. It compares each call with itself, so the machine's speed doesn't matter.
 
-import eventmask { EventLoop, Kind, Mask, Token, discard }
+import eventmask { EventLoop, Kind, Mask, Token, WhenFull, discard }
 
 const smallest = 5_000
 const batch_size = 1_000
@@ -54,6 +54,22 @@ fn hold_and_release(edit timings: Timings, count: Int) {
   })
 
   if events.next() is not none { panic("an event was delivered twice") }
+}
+
+fn post_when_full(when_full: WhenFull, edit timings: Timings, count: Int) {
+  var events = EventLoop<Int>.new()
+  for n in 0..count { _ = events.post(flowing, n) }
+  timings.time("remove, set and read a limit, {when_full}", count, _ => {
+    events.remove_limit(flowing)
+    events.set_limit(flowing, count, when_full) catch why { panic("{why}") }
+    if events.limit(flowing)?.size != count { panic("the limit wasn't set") }
+  })
+
+  timings.time("post to a full kind, {when_full}", count, n => {
+    if events.post(flowing, count + n) is :added { panic("a full kind grew") }
+  })
+
+  if events.pending(flowing) != count { panic("the kind is no longer just full") }
 }
 
 fn nest_and_unwind(edit timings: Timings, count: Int) {
@@ -127,6 +143,7 @@ fn measure(count: Int) -> Timings {
   var timings = Timings {}
   for _ in 0..3 {
     hold_and_release(edit timings, count)
+    for when_full in WhenFull.all { post_when_full(when_full, edit timings, count) }
     nest_and_unwind(edit timings, count)
     for order in Order.all { abandon_in(order, edit timings, count) }
   }
