@@ -37,6 +37,9 @@ pub type Backlog<T: Owned> {
 } where queues.size == kind_count and limits.size == kind_count
   claim every kind: Kind { @occupied.has(kind) == (@queues[kind].size > 0) }
   claim every kind: Kind { is_in_order(@queues[kind].items(), @arrivals) }
+  claim every kind: Kind {
+    if @limits[kind] is some(limit) { limit.size >= 1 and @queues[kind].size <= limit.size }
+  }
 
 spec fn is_in_order<T: Owned>(entries: [Entry<T>], arrivals: Int) -> Bool {
   every i in 0..entries.size {
@@ -48,7 +51,10 @@ spec fn is_in_order<T: Owned>(entries: [Entry<T>], arrivals: Int) -> Bool {
 pub spec fn Backlog.waiting(self, kind: Kind) -> [Entry<T>] { @queues[kind].items() }
 
 pub fn Backlog.new() -> Backlog<T> {
-  claim every kind: Kind { result.waiting(kind).size == 0 }
+  claim every kind: Kind {
+    result.waiting(kind).size == 0 and result.limit(kind) is none
+  }
+
   claim result.arrivals == 0
 
   queues = List.filled_by(kind_count, _ => Deque<Entry<T>>())
@@ -91,9 +97,11 @@ pub fn Backlog.post(edit self, kind: Kind, take payload: T) -> PostOutcome<T> {
 }
 
 fn Backlog.push(edit self, kind: Kind, take payload: T) {
+  proved require if @limit(kind) is some(limit) { @count(kind) < limit.size }
+
   spec entry = Entry { arrival: old @arrivals, payload: old payload, count: 1 }
 
-  claim @arrivals == old @arrivals + 1
+  claim @arrivals == old @arrivals + 1 and @limits == old @limits
   claim identical(@waiting(kind), (old self).waiting(kind) + [entry])
   claim every other: Kind {
     other == kind or identical(@waiting(other), (old self).waiting(other))
@@ -113,7 +121,7 @@ fn Backlog.merge(edit self, kind: Kind, take payload: T) -> T {
 
 // Removes and returns the oldest event whose kind isn't in `skipped`.
 pub fn Backlog.pop(edit self, skipped: Mask) -> Event<T>? {
-  claim @arrivals == old @arrivals
+  claim @arrivals == old @arrivals and @limits == old @limits
   claim if result is some(event) {
     not skipped.has(event.kind) and @is_after_popping(old self, event)
   } else {
@@ -142,6 +150,7 @@ pub spec fn Backlog.is_after_popping(self, before: Backlog<T>, event: Event<T>) 
   queue = before.waiting(event.kind)
   queue.size > 0
     and identical(queue[0].payload, event.payload)
+    and queue[0].count == event.count
     and identical(@waiting(event.kind), queue[1..])
     and every other: Kind {
       other == event.kind or identical(@waiting(other), before.waiting(other))

@@ -33,12 +33,15 @@ pub type Refusal = nesting.Refusal
 // T is what an event carries. A loop is unique because a copy would accept the original's tokens.
 pub unique type EventLoop<T: Owned> { nesting: Nesting, backlog: Backlog<T> }
   claim every method { @id() == (old self).id() }
+  claim every method except [set_limit, remove_limit] {
+    every kind: Kind { @limit(kind) == (old self).limit(kind) }
+  }
 
 // Returns a loop with nothing masked, nothing pending and no limits. It draws a random id, by which
 // it tells its own tokens from those of other loops.
 pub fn EventLoop.new() -> EventLoop<T> uses Random.bytes {
   claim result.current_mask() == Mask.empty() and result.sections().is_empty()
-  claim every kind: Kind { result.pending(kind) == 0 }
+  claim every kind: Kind { result.pending(kind) == 0 and result.limit(kind) is none }
 
   // Only the size of this draw keeps two loops from accepting each other's tokens.
   claim last clock.random_id(0x7fff_ffff_ffff_ffff) returned drawn and result.id() == drawn
@@ -59,7 +62,8 @@ pub fn EventLoop.current_mask(self) -> Mask {
   @nesting.mask
 }
 
-// Returns how many events of a kind have been posted and not yet delivered, masked or not.
+// Returns how many events of a kind are waiting, masked or not. Each counts once, however many
+// posts were merged into it.
 pub fn EventLoop.pending(self, kind: Kind) -> Size {
   claim never panics
   claim result == @waiting(kind).size
@@ -71,6 +75,9 @@ pub fn EventLoop.pending(self, kind: Kind) -> Size {
 pub fn EventLoop.limit(self, kind: Kind) -> Limit? {
   claim never panics
 
+  // Whatever has happened since the limit was set, the kind is within it.
+  claim if result is some(limit) { @pending(kind) <= limit.size }
+
   @backlog.limit(kind)
 }
 
@@ -79,6 +86,17 @@ pub fn EventLoop.limit(self, kind: Kind) -> Limit? {
 pub fn EventLoop.set_limit(edit self, kind: Kind, size: Int, when_full: WhenFull)
     fails LimitRefusal {
   claim never panics
+  claim never allocates
+  claim if size < 1 {
+    fails :under_one
+  } else if size < (old self).pending(kind) {
+    fails :under_pending
+  } else {
+    succeeds and @limit(kind) == Limit { size, when_full }
+  }
+
+  claim if fails { identical(self, old self) }
+  claim @differs_only_in_limit(old self, kind)
 
   @backlog.set_limit(kind, Limit { size, when_full })
 }
@@ -86,6 +104,8 @@ pub fn EventLoop.set_limit(edit self, kind: Kind, size: Int, when_full: WhenFull
 // Lets a kind have any number of events pending, whether or not it had a limit.
 pub fn EventLoop.remove_limit(edit self, kind: Kind) {
   claim never panics
+  claim @limit(kind) is none
+  claim @differs_only_in_limit(old self, kind)
 
   @backlog.remove_limit(kind)
 }
@@ -93,14 +113,56 @@ pub fn EventLoop.remove_limit(edit self, kind: Kind) {
 // Records that an event has arrived. It waits behind every pending event, unless its kind is full.
 // Then the kind's limit says what happens, masked or not, and the outcome hands a payload back.
 pub fn EventLoop.post(edit self, kind: Kind, take payload: T) -> PostOutcome<T> {
+  spec before = (old self).waiting(kind)
+
   claim never panics except [counter.next]
-  claim @pending(kind) == (old self).pending(kind) + 1
-  claim identical(@waiting(kind)[..(old self).pending(kind)], (old self).waiting(kind))
-  claim @waiting(kind).last() is some(added)
-    and identical(added.payload, old payload)
-    and every other: Kind {
-      every entry in (old self).waiting(other) { entry.arrival < added.arrival }
+
+  // The limit alone decides which of the four things happens.
+  claim if (old self).limit(kind) is some(limit) and before.size == limit.size {
+    match limit.when_full {
+      :refuse => result is :refused(_)
+      :push_out => result is :pushed_out(_)
+      :merge => result is :merged(_)
     }
+  } else {
+    result is :added
+  }
+
+  claim if result is :added {
+    @pending(kind) == before.size + 1 and identical(@waiting(kind)[..before.size], before)
+  }
+
+  claim if result is :refused(returned) {
+    identical(returned, old payload) and identical(self, old self)
+  }
+
+  claim if result is :pushed_out(event) {
+    @pending(kind) == before.size
+      and event.kind == kind
+      and identical(event.payload, before[0].payload)
+      and event.count == before[0].count
+      and identical(@waiting(kind)[..before.size - 1], before[1..])
+  }
+
+  claim if result is :added | :pushed_out(_) {
+    @waiting(kind).last() is some(added)
+      and identical(added.payload, old payload)
+      and added.count == 1
+      and every other: Kind {
+        every entry in (old self).waiting(other) { entry.arrival < added.arrival }
+      }
+  }
+
+  claim if result is :merged(returned) {
+    @pending(kind) == before.size
+      and before.last() is some(newest)
+      and @waiting(kind).last() is some(merged)
+      and identical(returned, newest.payload)
+      and identical(merged.payload, old payload)
+      and merged.count == newest.count + 1
+      and merged.arrival == newest.arrival
+      and identical(@waiting(kind)[..before.size - 1], before[..before.size - 1])
+  }
 
   claim every other: Kind {
     other == kind or identical(@waiting(other), (old self).waiting(other))
@@ -217,3 +279,11 @@ pub spec fn EventLoop.sections(self) -> [Section] { @nesting.open.in_order }
 
 // The pending events of one kind, oldest first.
 pub spec fn EventLoop.waiting(self, kind: Kind) -> [Entry<T>] { @backlog.waiting(kind) }
+
+// Whether this has the same sections, mask and events as `before`, and the same other limits.
+spec fn EventLoop.differs_only_in_limit(self, before: EventLoop<T>, kind: Kind) -> Bool {
+  identical(@nesting, before.nesting) and every other: Kind {
+    identical(@waiting(other), before.waiting(other))
+      and (other == kind or @limit(other) == before.limit(other))
+  }
+}
