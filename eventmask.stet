@@ -137,7 +137,8 @@ pub fn EventLoop.post(edit self, kind: Kind, take payload: T) -> PostOutcome<T> 
   }
 
   claim if result is :pushed_out(event) {
-    @pending(kind) == before.size
+    before.size > 0
+      and @pending(kind) == before.size
       and event.kind == kind
       and identical(event.payload, before[0].payload)
       and event.count == before[0].count

@@ -1,16 +1,37 @@
 // What holds over any run of calls. This file is only here for its proofs: users can't import it.
 
-import ./eventmask { Event, EventLoop, Kind, Mask, Section, Token, discard }
+part proofs/one_call
+
+import ./eventmask { Event, EventLoop, Kind, Mask, PostOutcome, Section, Token, WhenFull, discard }
 import ./nesting { section_of }
+import ./subsequence { is_subsequence }
 
-// A number picks one of the tokens that the program holds.
-pub type Step = post(Kind, Int) | next | mask(Mask) | restore(Size) | abandon(Size) | discard(Size)
+// A Size picks one of the tokens that the program holds.
+pub type Step =
+  | post(Kind, Int)
+  | next
+  | set_limit(Kind, Int, WhenFull)
+  | remove_limit(Kind)
+  | mask(Mask)
+  | restore(Size)
+  | abandon(Size)
+  | discard(Size)
 
-// Makes one call on the loop, and returns the event if that delivered one.
-fn take_step(edit events: EventLoop<Int>, edit tokens: List<Token>, step: Step) -> Event<Int>? {
+type Answer = posted(Kind, Int, PostOutcome<Int>) | delivered(Event<Int>) | nothing
+
+// Makes one call on the loop, and returns what it said about an event.
+fn take_step(edit events: EventLoop<Int>, edit tokens: List<Token>, step: Step) -> Answer {
+  claim every kind: Kind {
+    explains(result, kind, payloads(old events, kind), payloads(events, kind))
+  }
+
+  claim every kind: Kind { result.posted_of(kind) == posted_by(step, kind) }
+
   match step {
-    :post(kind, payload) => _ = events.post(kind, payload)
-    :next => return events.next()
+    :post(kind, payload) => return :posted(kind, payload, events.post(kind, payload))
+    :next => if events.next() is some(event) { return :delivered(event) }
+    :set_limit(kind, size, when_full) => events.set_limit(kind, size, when_full) catch _ {}
+    :remove_limit(kind) => events.remove_limit(kind)
     :mask(kinds) => tokens.push(events.mask(kinds))
     :restore(at) => if at < tokens.size {
       match events.restore(tokens.remove(at)) {
@@ -27,7 +48,7 @@ fn take_step(edit events: EventLoop<Int>, edit tokens: List<Token>, step: Step) 
     :discard(at) => if at < tokens.size { discard(tokens.remove(at)) }
   }
 
-  none
+  :nothing
 }
 
 spec fn payloads(events: EventLoop<Int>, kind: Kind) -> [Int] {
@@ -38,30 +59,77 @@ fn posted_by(step: Step, watched: Kind) -> Int? {
   if step is :post(kind, payload) and kind == watched { payload } else { none }
 }
 
-pub data KindHistory { posted: List<Int>, delivered: List<Int> }
+fn Answer.posted_of(self, watched: Kind) -> Int? {
+  if self is :posted(kind, payload, _) and kind == watched { payload } else { none }
+}
 
-// No event of a kind is lost, repeated or overtaken, whatever the program does with its sections.
+fn Answer.delivered_of(self, watched: Kind) -> Int? {
+  if self is :delivered(event) and event.kind == watched { event.payload } else { none }
+}
+
+fn Answer.handed_back_of(self, watched: Kind) -> Int? {
+  :posted(kind, _, outcome) = self else return none
+  if kind != watched { return none }
+  match outcome {
+    :added => none
+    :refused(payload) | :merged(payload) => payload
+    :pushed_out(event) => event.payload
+  }
+}
+
+fn sets_limit(step: Step, watched: Kind) -> Bool {
+  step is :set_limit(kind, _, _) and kind == watched
+}
+
+pub data KindHistory { posted: List<Int>, delivered: List<Int>, handed_back: List<Int> }
+
+// No payload of a kind is lost, repeated or overtaken, whatever the program does with its sections
+// and its limits.
 pub fn follow_kind(
   edit events: EventLoop<Int>,
   edit tokens: List<Token>,
   watched: Kind,
   steps: [Step],
 ) -> KindHistory {
+  spec before = payloads(old events, watched)
+
   claim result.posted == steps.filter_map(step => posted_by(step, watched))
-  claim result.delivered + payloads(events, watched)
-    == payloads(old events, watched) + result.posted
-
-  var posted = List<Int>(), delivered = List<Int>()
-  for step in steps {
-    invariant delivered + payloads(events, watched) == payloads(old events, watched) + posted
-
-    if posted_by(step, watched) is some(payload) { posted.push(payload) }
-    if take_step(edit events, edit tokens, step) is some(event) and event.kind == watched {
-      delivered.push(event.payload)
-    }
+  claim is_permutation(
+    result.delivered + payloads(events, watched) + result.handed_back,
+    before + result.posted,
+  )
+  claim is_subsequence(result.delivered + payloads(events, watched), before + result.posted)
+  claim if result.handed_back.is_empty() {
+    result.delivered + payloads(events, watched) == before + result.posted
   }
 
-  KindHistory { posted, delivered }
+  claim if (old events).limit(watched) is none
+      and not steps.any(step => sets_limit(step, watched)) {
+    result.handed_back.is_empty()
+  }
+
+  proof subsequence.of_itself(before)
+  var posted = List<Int>(), delivered = List<Int>(), handed_back = List<Int>()
+  for at, step in steps {
+    invariant is_permutation(delivered + payloads(events, watched) + handed_back, before + posted)
+    invariant is_subsequence(delivered + payloads(events, watched), before + posted)
+    invariant if handed_back.is_empty() { delivered + payloads(events, watched) == before + posted }
+    invariant if (old events).limit(watched) is none
+        and not steps[..at].any(done => sets_limit(done, watched)) {
+      events.limit(watched) is none and handed_back.is_empty()
+    }
+
+    spec queue = payloads(events, watched)
+    answer = take_step(edit events, edit tokens, step)
+    proof keeps_order(answer, watched, queue, payloads(events, watched), delivered, before + posted)
+    proof keeps_payloads(answer, watched, queue, payloads(events, watched))
+
+    if posted_by(step, watched) is some(payload) { posted.push(payload) }
+    if answer.delivered_of(watched) is some(payload) { delivered.push(payload) }
+    if answer.handed_back_of(watched) is some(payload) { handed_back.push(payload) }
+  }
+
+  KindHistory { posted, delivered, handed_back }
 }
 
 pub data SectionHistory { delivered: List<Event<Int>>, is_restored: Bool }
@@ -91,7 +159,7 @@ pub fn run_section(
     invariant if steps[..at].all(done => done is not :mask(_)) { events.sections().last() == own }
     invariant every other in others { section_of(other) != own }
 
-    if take_step(edit events, edit others, step) is some(event) { delivered.push(event) }
+    if take_step(edit events, edit others, step) is :delivered(event) { delivered.push(event) }
   }
 
   match events.restore(token) {

@@ -4,8 +4,20 @@ test "a run records what was posted and delivered of one kind" {
   var events = EventLoop<Int>.new(), tokens = List<Token>()
   held: List<Step> = [:mask(Mask.of([0])), :post(0, 10), :post(1, 20), :post(0, 30), :next, :next]
   history = follow_kind(edit events, edit tokens, 0, held + [Step.restore(0), :next])
-  expect history == KindHistory { posted: [10, 30], delivered: [10] }
+  expect history == KindHistory { posted: [10, 30], delivered: [10], handed_back: [] }
   for _token in take tokens { panic("the section has ended") }
+}
+
+test "a run records what each way hands back" {
+  (when_full, kept, handed_back) =
+    each((WhenFull.refuse, 10, 30), (WhenFull.push_out, 20, 10), (WhenFull.merge, 10, 20))
+  var events = EventLoop<Int>.new(), tokens = List<Token>()
+  filled: List<Step> = [:set_limit(0, 2, when_full), :post(0, 10), :post(0, 20), :post(0, 30)]
+  history =
+    follow_kind(edit events, edit tokens, 0, filled + [Step.remove_limit(0), :post(0, 40), :next])
+  expect history
+    == KindHistory { posted: [10, 20, 30, 40], delivered: [kept], handed_back: [handed_back] }
+  for _token in take tokens { panic("no section was begun") }
 }
 
 test "a section's run delivers the other kinds, and restores once the inner section has ended" {

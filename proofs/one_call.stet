@@ -1,0 +1,60 @@
+// What a single call does to one kind, for the proofs about runs of calls.
+
+part of proved
+
+// Whether an answer accounts for what became of one kind's pending payloads.
+spec fn explains(answer: Answer, watched: Kind, before: [Int], after: [Int]) -> Bool {
+  match answer {
+    :posted(kind, payload, outcome) if kind == watched => match outcome {
+      :added => after == before + [payload]
+      :refused(returned) => after == before and returned == payload
+      :pushed_out(event) =>
+        before.size > 0 and before[0] == event.payload and after == before[1..] + [payload]
+      :merged(returned) =>
+        before.last() == returned and after == before[..before.size - 1] + [payload]
+    }
+    :delivered(event) if event.kind == watched => before == [event.payload] + after
+    else => after == before
+  }
+}
+
+spec fn listed(item: Int?) -> [Int] {
+  if item is some(x) { [x] } else { [] }
+}
+
+// One call neither loses a payload nor repeats one.
+proof fn keeps_payloads(answer: Answer, watched: Kind, before: [Int], after: [Int]) {
+  require explains(answer, watched, before, after)
+  claim every x: Int {
+    (
+      after + listed(answer.delivered_of(watched)) + listed(answer.handed_back_of(watched))
+    ).count_of(x) == (before + listed(answer.posted_of(watched))).count_of(x)
+  }
+}
+
+// After one call, the delivered and pending payloads are still in the order that they were posted.
+proof fn keeps_order(
+  answer: Answer,
+  watched: Kind,
+  before: [Int],
+  after: [Int],
+  delivered: [Int],
+  all: [Int],
+) {
+  require explains(answer, watched, before, after), is_subsequence(delivered + before, all)
+  claim is_subsequence(
+    delivered + listed(answer.delivered_of(watched)) + after,
+    all + listed(answer.posted_of(watched)),
+  )
+
+  kept = delivered + before
+  if answer is :posted(kind, payload, outcome) and kind == watched {
+    subsequence.with_item(kept, all, payload)
+    if outcome is :pushed_out(_) | :merged(_) {
+      at = if outcome is :merged(_) { kept.size - 1 } else { delivered.size }
+      subsequence.without_item(kept, all, at)
+      subsequence.with_item(kept[..at] + kept[at + 1..], all, payload)
+      prove delivered + after == kept[..at] + kept[at + 1..] + [payload]
+    }
+  }
+}
