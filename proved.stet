@@ -25,6 +25,10 @@ fn take_step(edit events: EventLoop<Int>, edit tokens: List<Token>, step: Step) 
     explains(result, kind, payloads(old events, kind), payloads(events, kind))
   }
 
+  claim every kind: Kind {
+    explains_counts(result, kind, counts(old events, kind), counts(events, kind))
+  }
+
   claim every kind: Kind { result.posted_of(kind) == posted_by(step, kind) }
 
   match step {
@@ -130,6 +134,61 @@ pub fn follow_kind(
   }
 
   KindHistory { posted, delivered, handed_back }
+}
+
+spec fn counts(events: EventLoop<Int>, kind: Kind) -> [Int] {
+  events.waiting(kind).map(entry => entry.count)
+}
+
+// `left` has the events that were delivered or pushed out.
+pub data CountHistory { refused: Int, left: List<Event<Int>> }
+
+// Every post of a kind that isn't refused is counted in one event, and without a limit, in its own.
+pub fn follow_counts(
+  edit events: EventLoop<Int>,
+  edit tokens: List<Token>,
+  watched: Kind,
+  steps: [Step],
+) -> CountHistory {
+  spec began_plain = (old events).limit(watched) is none
+    and every count in counts(old events, watched) { count == 1 }
+
+  claim result.left.sum(event => event.count) + counts(events, watched).sum()
+    == counts(old events, watched).sum()
+      + steps.count(step => posted_by(step, watched) is not none)
+      - result.refused
+
+  claim if began_plain and not steps.any(step => sets_limit(step, watched)) {
+    result.refused == 0 and every event in result.left { event.count == 1 }
+  }
+
+  var refused = 0, left = List<Event<Int>>()
+  for at, step in steps {
+    invariant left.sum(event => event.count) + counts(events, watched).sum()
+      == counts(old events, watched).sum()
+        + steps[..at].count(done => posted_by(done, watched) is not none)
+        - refused
+
+    invariant if began_plain and not steps[..at].any(done => sets_limit(done, watched)) {
+      events.limit(watched) is none
+        and refused == 0
+        and every event in left { event.count == 1 }
+        and every count in counts(events, watched) { count == 1 }
+    }
+
+    spec queue = counts(events, watched)
+    answer = take_step(edit events, edit tokens, step)
+    proof keeps_counts(answer, watched, queue, counts(events, watched))
+
+    match answer {
+      :posted(kind, _, :refused(_)) if kind == watched => refused += 1
+      :posted(_, _, :pushed_out(event)) | :delivered(event) if event.kind == watched =>
+        left.push(event)
+      else => {}
+    }
+  }
+
+  CountHistory { refused, left }
 }
 
 pub data SectionHistory { delivered: List<Event<Int>>, is_restored: Bool }

@@ -20,6 +20,17 @@ test "a run records what each way hands back" {
   for _token in take tokens { panic("no section was begun") }
 }
 
+test "a run records the counts that leave the loop, and the posts that were refused" {
+  var events = EventLoop<Int>.new(), tokens = List<Token>()
+  merging: List<Step> = [:set_limit(0, 1, :merge), :post(0, 10), :post(0, 20)]
+  pushing: List<Step> = [:set_limit(0, 1, :push_out), :post(0, 30)]
+  refusing: List<Step> = [:set_limit(0, 1, :refuse), :post(0, 40), :post(1, 50), :next, :next]
+  history = follow_counts(edit events, edit tokens, 0, merging + pushing + refusing)
+  expect history.refused == 1
+  expect history.left.map(event => (event.payload, event.count)) == [(20, 2), (30, 1)]
+  for _token in take tokens { panic("no section was begun") }
+}
+
 test "a section's run delivers the other kinds, and restores once the inner section has ended" {
   (ending, is_restored) = each((Step.restore(0), true), (Step.abandon(0), true), (Step.next, false))
   var events = EventLoop<Int>.new(), others = List<Token>()

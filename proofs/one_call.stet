@@ -58,3 +58,34 @@ proof fn keeps_order(
     }
   }
 }
+
+// Whether an answer accounts for what became of the counts of one kind's pending events.
+spec fn explains_counts(answer: Answer, watched: Kind, before: [Int], after: [Int]) -> Bool {
+  match answer {
+    :posted(kind, _, outcome) if kind == watched => match outcome {
+      :added => after == before + [1]
+      :refused(_) => after == before
+      :pushed_out(event) =>
+        event.kind == watched and before.first() == event.count and after == before[1..] + [1]
+      :merged(_) =>
+        before.last() is some(newest) and after == before[..before.size - 1] + [newest + 1]
+    }
+    :posted(_, _, :pushed_out(event)) => event.kind != watched and after == before
+    :delivered(event) if event.kind == watched => before == [event.count] + after
+    else => after == before
+  }
+}
+
+// One call adds one to the total for a post that isn't refused, and takes off an event that leaves.
+proof fn keeps_counts(answer: Answer, watched: Kind, before: [Int], after: [Int]) {
+  require explains_counts(answer, watched, before, after)
+  claim after.sum() - before.sum() == match answer {
+    :posted(kind, _, outcome) if kind == watched => match outcome {
+      :added | :merged(_) => 1
+      :refused(_) => 0
+      :pushed_out(event) => 1 - event.count
+    }
+    :delivered(event) if event.kind == watched => -event.count
+    else => 0
+  }
+}
