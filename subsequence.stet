@@ -11,11 +11,6 @@ pub spec fn is_subsequence(part: [Int], whole: [Int]) -> Bool {
 
 pub proof fn of_itself(whole: [Int]) { claim is_subsequence(whole, whole) }
 
-pub proof fn with_item(part: [Int], whole: [Int], item: Int) {
-  require is_subsequence(part, whole)
-  claim is_subsequence(part, whole + [item]) and is_subsequence(part + [item], whole + [item])
-}
-
 pub proof fn without_item(part: [Int], whole: [Int], at: Int) {
   require is_subsequence(part, whole), 0 <= at < part.size
   claim is_subsequence(part[..at] + part[at + 1..], whole)

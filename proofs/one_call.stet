@@ -48,14 +48,9 @@ proof fn keeps_order(
   )
 
   kept = delivered + before
-  if answer is :posted(kind, payload, outcome) and kind == watched {
-    subsequence.with_item(kept, all, payload)
-    if outcome is :pushed_out(_) | :merged(_) {
-      at = if outcome is :merged(_) { kept.size - 1 } else { delivered.size }
-      subsequence.without_item(kept, all, at)
-      subsequence.with_item(kept[..at] + kept[at + 1..], all, payload)
-      prove delivered + after == kept[..at] + kept[at + 1..] + [payload]
-    }
+  if answer is :posted(kind, _, outcome) and kind == watched {
+    if outcome is :pushed_out(_) { subsequence.without_item(kept, all, delivered.size) }
+    if outcome is :merged(_) { subsequence.without_item(kept, all, kept.size - 1) }
   }
 }
 
