@@ -6,12 +6,31 @@ set -e
 . test/new_caller.inc
 
 program=$(cat <<'END'
-import local/eventmask { EventLoop, Mask, discard }
+import local/eventmask { EventLoop, Mask, WhenFull, discard }
 
 unique type Connection { id: Int }
 
+fn overfill(edit events: EventLoop<Connection>, when_full: WhenFull) {
+  events.set_limit(5, 0, when_full) catch why { Log.line("{why}") }
+  events.set_limit(5, 1, when_full)
+  for id in 1..=2 {
+    match events.post(5, Connection { id }) {
+      :added => {}
+      :refused(back) | :merged(back) => Console.print("{when_full} {back.id}")
+      :pushed_out(event) => Console.print("{when_full} {event.payload.id} {event.count}")
+    }
+  }
+
+  if events.limit(5) is some(limit) and events.next() is some(event) {
+    Console.print("{limit.size} {event.payload.id} {event.count}")
+  }
+
+  events.remove_limit(5)
+}
+
 fn main() {
   var events = EventLoop<Connection>.new()
+  for when_full in WhenFull.all { overfill(edit events, when_full) }
   outer = events.mask(Mask.of([1]).including(2).union(Mask.empty()))
   inner = events.mask(Mask.all().difference(Mask.all().excluding(63)))
   _ = events.post(63, Connection { id: 7 })
@@ -32,12 +51,15 @@ fn main() {
 END
 )
 
+expected=$(printf '%s\n' 'refuse 2' '1 1 1' 'push_out 1 1' '1 2 1' 'merge 1' '1 2 2' \
+  '[1, 2] 2 false true 1' 7 8)
+
 # Takes the lines that go above the program.
 release_with() {
   printf '%s\n' "$@" "$program" > src/main.stet
   stet release > log 2>&1 || fail "the program couldn't be released with: $*"
   out/main > log
-  [ "$(cat log)" = "$(printf '[1, 2] 2 false true 1\n7\n8')" ] || fail "it printed something else:"
+  [ "$(cat log)" = "$expected" ] || fail "it printed something else:"
 }
 
 release_with '// No must line.'
