@@ -1,5 +1,5 @@
 # eventmask
-An event loop whose critical sections can hold back some kinds of event while the others keep flowing. A section masks a set of kinds and gets a token. Restoring the token brings back exactly the earlier mask, and releases the events that waited. Sections nest, and a restore that's out of order is refused.
+An event loop whose critical sections can hold back some kinds of event while the others keep flowing. A section masks a set of kinds and gets a token. Restoring the token brings back exactly the earlier mask, and releases the events that waited. Sections nest, and a restore that's out of order is refused. A kind can have a limit, so that its events don't pile up.
 
 Your program does its own waiting and I/O. It posts each event as it happens, and handles what `next` returns. A restore only makes events ready, and `next` delivers them, so a handler never runs in the middle of a restore.
 
@@ -21,7 +21,7 @@ fn main() {
   var events = EventLoop<Text>.new()
 
   token = events.mask(Mask.of([timer]))
-  _ = events.post(timer, "tick")
+  _ = events.post(timer, "tick")  // Without a limit, the answer is always :added.
   _ = events.post(input, "key")
   handle_ready(edit events)  // This prints "key", and the tick waits.
 
@@ -35,28 +35,73 @@ demo/main.stet has two nested sections. To build it as tmp/demo, run `stet build
 | Call | What it does |
 |-|-|
 | `EventLoop<T>.new()` | Makes a loop whose events each carry a T. |
-| `post(kind, payload)` | Records that an event has arrived. |
-| `next()` | Delivers the oldest event whose kind isn't masked now, or returns none. |
+| `post(kind, payload)` | Records that an event has arrived, and returns `:added`. If the kind is full, it hands a payload back instead (see Limits). |
+| `next()` | Delivers the oldest event whose kind isn't masked now, or returns none. An `Event` has a `kind`, a `payload` and a `count`. |
 | `mask(kinds)` | Begins a section, adds the kinds to the mask, and returns a `Token`. |
 | `restore(token)` | Ends the section and returns `:restored`, or changes nothing and returns `:refused(token, why)`, so that you can try again later. `why` is `:not_innermost` or `:wrong_loop`. |
 | `abandon(token)` | Ends the section, innermost or not, unmasks nothing and returns `:abandoned`. Its kinds stay masked until a token from further out is restored, and **for good if there is none**. For another loop's token, it changes nothing and returns `:refused(token, :wrong_loop)`, so that you can take the token to its own loop. |
 | `discard(token)` | Uses up a token whose loop is gone. It's a plain function, which you import, and takes no loop. It always succeeds, and changes no loop. |
 | `current_mask()` | Returns the kinds that are masked. |
-| `pending(kind)` | Counts the events of a kind that haven't been delivered yet, masked or not. |
+| `pending(kind)` | Counts the events of a kind that are waiting, masked or not. |
+| `set_limit(kind, size, when_full)` | Sets or changes a kind's limit. It fails with `:under_one` if `size` is under 1, or else with `:under_pending` if more than that are pending, and then changes nothing. |
+| `remove_limit(kind)` | Removes the kind's limit, if it has one. |
+| `limit(kind)` | Returns the kind's `Limit { size, when_full }`, or none. |
 
 A `Kind` outside 0 to 63 panics, so check a number from outside with `Kind.of`. Make a `Mask` with `Mask.of(kinds)`, `Mask.empty()` or `Mask.all()`. It has `has`, `kinds`, `first`, `including`, `excluding`, `union`, `difference` and `==`.
 
 `discard` can't tell whether the loop is gone. If the loop is still there, the section stays open on it **for good**: its kinds stay masked, and no token from further out can be restored. So if your loop is still there, use `restore` or `abandon`.
 
-A token has to be restored, abandoned or discarded on every path, so if a call inside a section can fail, catch the failure and restore the token before you pass it on. A token can't go through a port, so tasks that share a loop by one can't hold its tokens.
+A token has to be restored, abandoned or discarded on every path, so if a call inside a section can fail, as `set_limit` can, catch the failure and restore the token before you pass it on. A token can't go through a port, so tasks that share a loop by one can't hold its tokens.
 
-No call slows down with the number of events or sections, in whatever order the sections end, except that one now and then has to move them to a larger piece of memory. Pending events have no limit but memory, and each kind keeps the room for its largest backlog until the loop is dropped.
+No call slows down with the number of events or sections, in whatever order the sections end, except that one now and then has to move them to a larger piece of memory. A kind with no limit can fill the memory, and each kind keeps the room for its largest backlog until the loop is dropped.
 
 A program that uses the package can have `must terminate` and `must only panic explicitly`, but not `must not panic`.
 
+## Limits
+A new loop has no limits. A kind is full when it has as many events pending as its limit, masked or not. You choose what a post does then:
+
+| `when_full` | Choose it for | What a post does | What it returns |
+|-|-|-|-|
+| `:refuse` | Data that you can stop reading, and mustn't lose | Nothing. Post it again once you've taken an event of that kind. | `:refused(payload)`, with the new payload |
+| `:push_out` | Readings, where only the latest few matter | Removes the kind's oldest event. The new one waits behind every pending event. | `:pushed_out(event)`, with the oldest event |
+| `:merge` | Ticks, where you need the latest and how many there were | Replaces the payload of the kind's newest event, and adds 1 to its count. That event keeps its place, so a fast timer isn't sent to the back again and again. | `:merged(payload)`, with the old payload |
+
+This timer merges, so the key waits behind one tick, and not 10,000.
+
+```stet
+import local/eventmask { EventLoop, Kind, Mask }
+
+const timer: Kind = 0
+const input: Kind = 1
+
+fn main() {
+  var events = EventLoop<Text>.new()
+  events.set_limit(timer, 1, :merge)
+
+  token = events.mask(Mask.of([timer]))
+  for n in 1..=10_000 { _ = events.post(timer, "tick {n}") }  // A stale tick can be dropped.
+  _ = events.post(input, "key")
+  :restored = events.restore(token) else panic("no inner section is open")
+
+  // This prints "tick 10000 (10000)", and then "key (1)".
+  while events.next() is some(event) { Console.print("{event.payload} ({event.count})") }
+}
+```
+
+A payload that's handed back is yours again, so `match` on the answer if you have to close it or post it later. Handing back isn't delivering, and happens even while the kind is masked.
+
+An event's `count` is how many posts it stands for: 1, plus 1 for each that was merged into it. `pending` and limits count events, and not posts.
+
+A limit belongs to one kind on one loop, and sections never change it. It reserves no memory, and posting to a full kind takes no more.
+
 ## What's proved
 - No event is delivered while its kind is masked, and `next` returns none only if every pending event is masked.
-- `next` delivers the oldest unmasked event, and `pending` counts those that are left. Over any run of calls, no event is lost or delivered twice, and each kind's come in arrival order.
+- `next` delivers the oldest unmasked event, and `pending` counts those that are left. A merged event is as old as its first post.
+- Over any run of calls, each payload that's posted is still pending, or was delivered, or was handed back, and just once. Each kind's are delivered in the order that they were posted. Nothing is handed back for a kind that has had no limit.
+- A kind never has more events pending than its limit.
+- A post is added exactly when its kind isn't full. Otherwise it does just what the table under Limits says. It never changes another kind's events, the mask or the sections.
+- Over any run of calls, the counts of a kind's pending, delivered and pushed-out events add up to its posts that weren't refused. Each count is 1 if the kind has had no limit.
+- A new loop has no limits. `set_limit` fails exactly when and as its row says, and allocates nothing. It and `remove_limit` change only that kind's limit, and no other call changes one.
 - Masking adds exactly the kinds that were asked for, and never unmasks one.
 - A restore is accepted exactly when its token's section is the loop's innermost open one, and then the mask is what it was when the token was issued, whatever calls came between. Any other restore changes nothing, and returns the token. It says `:wrong_loop` exactly when the token is another loop's.
 - An abandon is accepted exactly when its token's section is open on the loop. It then ends that section and no other, and changes neither the mask nor the events. Any other abandon, and so any with another loop's token, changes nothing, says `:wrong_loop` and returns the same token.
@@ -64,7 +109,7 @@ A program that uses the package can have `must terminate` and `must only panic e
 - Over any run of calls, a token that isn't discarded is used up exactly when its section ends.
 - A section's kinds stay masked for as long as it's open, whatever is done with other tokens.
 - A loop's id is a random draw from 2^63 − 1 numbers, and never changes.
-- No call on a loop panics, except that `post` and `mask` may when they add one to their count, which starts at zero (see below). `discard` always returns.
+- No call on a loop panics, except that `post` and `mask` may when they add one to a count (see below). `discard` always returns.
 - `Mask.of`, `empty`, `all` and the set operations give exactly the kinds that they should. `first` gives the lowest, `kinds` lists them in ascending order, and two masks are equal exactly when they have the same kinds.
 
 Where the proofs stop:
@@ -76,6 +121,7 @@ Where the proofs stop:
 - `discard` can't change a loop, since it isn't given one, and a token doesn't refer to one.
 - The wording of refusals, and how a mask prints, are only tested. So is what becomes of the outer tokens once one is discarded.
 - Two loops that hand each other their tokens are compared with a plain model, on generated steps.
-- Speed is only tested. test/scale.stet fails if a call typically takes over ten times as long with a million events or sections as with 5,000. It abandons sections in four orders.
-- test/readme.sh builds and runs the example above, and test/release.sh releases a program that makes every call, with and without `must` lines.
-- The counts of events posted and tokens issued are checked at run time, and panic rather than wrap after 2^63 − 1.
+- Speed is only tested. test/scale.stet fails if a call typically takes over ten times as long with a million events or sections as with 5,000. It abandons sections in four orders, and posts to a full kind in each way.
+- That a full kind takes no more memory is only tested. test/memory.stet posts ten million timers to one in each way, within 1 MB.
+- test/readme.sh builds and runs the examples above, and test/release.sh releases a program that makes every call, with and without `must` lines.
+- The loop counts the events added and the tokens issued, from zero, and each event counts its posts, from one. These are checked at run time, and panic rather than wrap after 2^63 − 1.

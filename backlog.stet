@@ -1,4 +1,4 @@
-// The events that have arrived and haven't been delivered yet.
+// The events that are pending, and each kind's limit on them.
 
 import ./counter
 import ./mask { Kind, Mask, kind_count }
@@ -9,6 +9,8 @@ pub data Entry<T: Owned> { arrival: Int, payload: T, count: Int }
 // `count` is how many posts the event stands for: 1, plus 1 for each that was merged into it.
 pub data Event<T: Owned> { kind: Kind, payload: T, count: Int = 1 }
 
+// Unless the kind had room, a post hands back the new payload, the kind's oldest event, or the
+// payload that the new one replaced.
 pub type PostOutcome<T: Owned> = added | refused(T) | pushed_out(Event<T>) | merged(T)
 
 // What a post does when its kind is full.

@@ -1,9 +1,18 @@
 #!/bin/sh
-# README.md's example has to build in a program that has added the package, and print what it says.
+# README.md's examples have to build in a program that has added the package, and print what it says.
 set -e
 . test/new_caller.inc
 
-sed -n '/^```stet$/,/^```$/p' "$package/README.md" | grep -v '^```' > src/main.stet
-stet build --dev -o example > log 2>&1 || fail "the example didn't build"
-./example > log
-[ "$(cat log)" = "$(printf 'key\ntick')" ] || fail "the example printed something else:"
+# Takes which example it is, counting from 1, and the lines that it has to print.
+check() {
+  number=$1
+  shift
+  awk -v wanted="$number" '/^```/ { inside = /stet/ && ++seen == wanted; next } inside' \
+    "$package/README.md" > src/main.stet
+  stet build --dev -o example > log 2>&1 || fail "example $number didn't build"
+  ./example > log
+  [ "$(cat log)" = "$(printf '%s\n' "$@")" ] || fail "example $number printed something else:"
+}
+
+check 1 key tick
+check 2 'tick 10000 (10000)' 'key (1)'
