@@ -109,7 +109,7 @@ A limit belongs to one kind on one loop, and sections never change it. It reserv
 - Over any run of calls, a token that isn't discarded is used up exactly when its section ends.
 - A section's kinds stay masked for as long as it's open, whatever is done with other tokens.
 - A loop's id is a random draw from 2^63 − 1 numbers, and never changes.
-- No call on a loop panics, except that `post` and `mask` may when they add one to a count (see below). `discard` always returns.
+- No call on a loop panics, except that `post` and `mask` may when they add one to a count, which starts at zero for a loop and at one for an event (see below). `discard` always returns.
 - `Mask.of`, `empty`, `all` and the set operations give exactly the kinds that they should. `first` gives the lowest, `kinds` lists them in ascending order, and two masks are equal exactly when they have the same kinds.
 
 Where the proofs stop:
@@ -124,4 +124,4 @@ Where the proofs stop:
 - Speed is only tested. test/scale.stet fails if a call typically takes over ten times as long with a million events or sections as with 5,000. It abandons sections in four orders, and posts to a full kind in each way.
 - That a full kind takes no more memory is only tested. test/memory.stet posts ten million timers to one in each way, within 1 MB.
 - test/readme.sh builds and runs the examples above, and test/release.sh releases a program that makes every call, with and without `must` lines.
-- The loop counts the events added and the tokens issued, from zero, and each event counts its posts, from one. These are checked at run time, and panic rather than wrap after 2^63 − 1.
+- The counts of events added, of tokens issued and of each event's posts are checked at run time, and panic rather than wrap after 2^63 − 1.

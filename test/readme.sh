@@ -1,5 +1,6 @@
 #!/bin/sh
-# README.md's examples have to build in a program that has added the package, and print what it says.
+# Each example in README.md has to build in a program that has added the package, and print what its
+# comments say.
 set -e
 . test/new_caller.inc
 
