@@ -74,6 +74,13 @@ pub fn Mask.first(self) -> Kind? {
   Kind.of(masks.first_set_bit(@bits))
 }
 
+// Leaves out the lowest kind. In a loop this is faster than `excluding`, which waits for `first`.
+internal fn Mask.without_first(self) -> Mask {
+  claim every kind: Kind { result.has(kind) == (@has(kind) and @first() != kind) }
+
+  Mask { bits: masks.clear_first_set_bit(@bits) }
+}
+
 // Lists the kinds in ascending order.
 pub fn Mask.kinds(self) -> List<Kind> {
   claim every kind: Kind { result.has(kind) == @has(kind) }

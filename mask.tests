@@ -19,5 +19,6 @@ test "a mask agrees with a Set" (left: List<Kind>, right: List<Kind>) {
   expect a.union(b).kinds() == Set.of(left + right).keys().sorted()
   expect a.difference(b).kinds() == Set.of(left).difference(Set.of(right)).keys().sorted()
   expect a.first() == left.min()
+  expect a.without_first() == Mask.of(left.filter(kind => kind != left.min()))
   expect (a == b) == (Set.of(left) == Set.of(right))
 }

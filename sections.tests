@@ -19,3 +19,19 @@ test "sections agree with a plain list" (steps: List<u8?>) {
     }
   }
 }
+
+test "a kind is held until the last section that asked for it ends" (
+  masks: List<Mask>,
+  picks: [u8; 8],
+) {
+  var sections = Sections.new(1), open = List<Section>()
+  for _ in 0..2 {
+    for kinds in masks + [Mask.all(), Mask.all()] { open.push(sections.add(kinds, Mask.empty())) }
+    while not open.is_empty() {
+      expect sections.held() == Mask.of(open.flat_map(section => section.kinds.kinds()))
+      sections.remove(open.remove(Int(picks[open.size % 8]) % open.size))
+    }
+
+    expect sections.held() == Mask.empty()
+  }
+}
