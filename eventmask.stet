@@ -239,7 +239,7 @@ pub fn EventLoop.restore(edit self, take token: Token) -> Outcome {
 }
 
 // Ends the token's section without unmasking anything, whether or not it's the innermost. Its kinds
-// stay masked until a token from further out is restored, and for good if there is none.
+// stay masked until a token from further out is restored, or `unmask` is given them.
 //
 // If the token is from another loop, nothing changes, and the outcome holds the token.
 pub fn EventLoop.abandon(edit self, take token: Token) -> AbandonOutcome {
@@ -258,6 +258,13 @@ pub fn EventLoop.abandon(edit self, take token: Token) -> AbandonOutcome {
 
   @nesting.abandon(token)
 }
+
+// Unmasks `kinds`, apart from any that an open section asked for, and returns those that were
+// masked and now aren't. The events that this releases are then ready for `next`.
+//
+// It doesn't change what a token restores, so restoring one that was issued while a kind was masked
+// masks that kind again.
+pub fn EventLoop.unmask(edit self, kinds: Mask) -> Mask { @nesting.unmask(kinds) }
 
 // Uses up a token whose loop is gone. It can't tell whether that's so, and changes no loop. If the
 // loop is still there, the section stays open on it for good, so use `restore` or `abandon`.

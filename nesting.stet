@@ -100,4 +100,10 @@ pub fn Nesting.abandon(edit self, take token: Token) -> AbandonOutcome {
   :abandoned
 }
 
+pub fn Nesting.unmask(edit self, kinds: Mask) -> Mask {
+  before = @mask
+  @mask = before.difference(kinds.difference(@open.held()))
+  before.difference(@mask)
+}
+
 pub fn discard(take token: Token) { Token { hidden: _ } = take token }

@@ -22,6 +22,7 @@ type Step =
   | remove_limit(Source)
   | next
   | mask(List<Source>)
+  | unmask(List<Source>)
   | restore_innermost
   | restore(u8)
   | abandon(u8)
@@ -35,6 +36,7 @@ type Side = left | right
 type Model {
   masked: Set<Kind> = Set(),
   earlier: List<Set<Kind>> = [],  // This has the mask from before each open section.
+  asked: List<List<Kind>> = [],   // This has the kinds that each open section asked for.
   pending: List<Event<Int>> = [],
   limits: Map<Kind, Limit> = Map(),
 }
@@ -74,6 +76,18 @@ fn Model.next(edit self) -> Event<Int>? {
   @pending.remove(try @pending.find_where(event => not @masked.has(event.kind)))
 }
 
+fn Model.unmask(edit self, kinds: [Kind]) -> List<Kind> {
+  var unmasked = List<Kind>()
+  for kind in kinds.sorted() {
+    if @masked.has(kind) and not @asked.any(asked => asked.has(kind)) {
+      _ = @masked.swap_remove(kind)
+      unmasked.push(kind)
+    }
+  }
+
+  unmasked
+}
+
 fn try_limit(
   edit events: EventLoop<Int>,
   kind: Kind,
@@ -108,6 +122,7 @@ fn Pair.restore(edit self, at: Int) {
     :restored => {
       if not is_innermost { panic("an outer token was restored") }
       @model.masked = @model.earlier.remove(at)
+      _ = @model.asked.remove(at)
       @forget(at)
     }
     :refused(returned, why) => {
@@ -137,6 +152,11 @@ fn Pair.take_step(edit self, step: Step, payload: Int, edit other: EventLoop<Int
       @tokens.push(@events.mask(Mask.of(kinds)))
       @model.earlier.push(@model.masked)
       @model.masked.extend(kinds)
+      @model.asked.push(kinds)
+    }
+    :unmask(sources) => {
+      kinds = sources.map(source => source.kind)
+      expect @events.unmask(Mask.of(kinds)).kinds() == @model.unmask(kinds)
     }
     :restore_innermost => if open > 0 { @restore(open - 1) }
     :restore(pick) => if open > 0 { @restore(Int(pick) % open) }
@@ -145,6 +165,7 @@ fn Pair.take_step(edit self, step: Step, payload: Int, edit other: EventLoop<Int
       token = @tokens[at].take() else return
       :abandoned = @events.abandon(token) else panic("the token is ours")
       _ = @model.earlier.remove(at)
+      _ = @model.asked.remove(at)
       @forget(at)
     }
     :discard(pick) => if open > 0 {
@@ -222,6 +243,25 @@ test "a busy loop with limits agrees with the model" (
   for (step, sources) in rounds {
     steps.push(step)
     for source in sources { steps.push(:post(source)) }
+  }
+
+  expect_agreement_on(steps.map(step => (Side.left, step)))
+}
+
+// Among all the other steps an unmask seldom follows an abandon, so here it always does.
+test "a loop that abandons and unmasks agrees with the model" (
+  rounds: List<(Step, [Source; 3], u8, List<Source>)>,
+) {
+  var steps = List<Step>()
+  for (step, [outer, inner, posted], pick, named) in rounds {
+    steps.append([
+      :mask([outer]),
+      :mask([inner]),
+      :post(posted),
+      :abandon(pick),
+      :unmask(named),
+      step,
+    ])
   }
 
   expect_agreement_on(steps.map(step => (Side.left, step)))
