@@ -264,7 +264,33 @@ pub fn EventLoop.abandon(edit self, take token: Token) -> AbandonOutcome {
 //
 // It doesn't change what a token restores, so restoring one that was issued while a kind was masked
 // masks that kind again.
-pub fn EventLoop.unmask(edit self, kinds: Mask) -> Mask { @nesting.unmask(kinds) }
+pub fn EventLoop.unmask(edit self, kinds: Mask) -> Mask {
+  spec before = (old self).current_mask()
+
+  claim never panics
+  claim never allocates
+
+  // It masks nothing, and unmasks only what was named.
+  claim every kind: Kind {
+    if @current_mask().has(kind) != before.has(kind) { before.has(kind) and kinds.has(kind) }
+  }
+
+  // Only an open section can keep a named kind masked.
+  claim every kind: Kind {
+    if kinds.has(kind) {
+      @current_mask().has(kind) == @sections().any(section => section.kinds.has(kind))
+    }
+  }
+
+  claim every kind: Kind {
+    result.has(kind) == (before.has(kind) and not @current_mask().has(kind))
+  }
+
+  claim @sections() == (old self).sections()
+  claim identical(@backlog, old @backlog)
+
+  @nesting.unmask(kinds)
+}
 
 // Uses up a token whose loop is gone. It can't tell whether that's so, and changes no loop. If the
 // loop is still there, the section stays open on it for good, so use `restore` or `abandon`.

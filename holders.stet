@@ -6,19 +6,41 @@ import ./mask { Kind, Mask, kind_count }
 // `extra` counts each kind's holders beyond the first, and `repeated` has the kinds with any. So a
 // section takes time only for the kinds that it shares with another.
 pub type Holders { pub readonly held: Mask, repeated: Mask, extra: [Int; kind_count] }
+  claim every kind: Kind {
+    if @repeated.has(kind) { @held.has(kind) and @extra[kind] > 0 } else { @extra[kind] == 0 }
+  }
+
+pub spec fn Holders.count(self, kind: Kind) -> Int {
+  if @held.has(kind) { 1 + @extra[kind] } else { 0 }
+}
 
 pub fn Holders.new() -> Holders {
+  claim every kind: Kind { result.count(kind) == 0 }
+
   Holders { held: Mask.empty(), repeated: Mask.empty(), extra: [0; kind_count] }
 }
 
 // Gives each of the kinds one more holder.
 pub fn Holders.add(edit self, kinds: Mask) {
+  claim every kind: Kind {
+    @count(kind) == (old self).count(kind) + if kinds.has(kind) { 1 } else { 0 }
+  }
+
   first_held = kinds.difference(@held)
   @held = @held.union(first_held)
 
   var rest = kinds.difference(first_held)
   @repeated = @repeated.union(rest)
-  for _ in 0..kind_count {
+  for round in 0..kind_count {
+    invariant every kind: Kind {
+      is_shared = kinds.has(kind) and not first_held.has(kind)
+      if rest.has(kind) {
+        is_shared and kind >= round and @extra[kind] == (old @extra)[kind]
+      } else {
+        @extra[kind] == (old @extra)[kind] + if is_shared { 1 } else { 0 }
+      }
+    }
+
     kind = rest.first() else break
     @extra[kind] = counter.next(@extra[kind])
     rest = rest.without_first()
@@ -27,11 +49,29 @@ pub fn Holders.add(edit self, kinds: Mask) {
 
 // Takes one holder from each of the kinds.
 pub fn Holders.remove(edit self, kinds: Mask) {
+  proved require every kind: Kind {
+    if kinds.has(kind) { @count(kind) > 0 }
+  }
+
+  claim every kind: Kind {
+    @count(kind) == (old self).count(kind) - if kinds.has(kind) { 1 } else { 0 }
+  }
+
   last_held = kinds.difference(@repeated)
   @held = @held.difference(last_held)
 
   var rest = kinds.difference(last_held)
-  for _ in 0..kind_count {
+  for round in 0..kind_count {
+    invariant every kind: Kind { @repeated.has(kind) == (@extra[kind] > 0) }
+    invariant every kind: Kind {
+      is_shared = kinds.has(kind) and not last_held.has(kind)
+      if rest.has(kind) {
+        is_shared and kind >= round and @extra[kind] == (old @extra)[kind]
+      } else {
+        @extra[kind] == (old @extra)[kind] - if is_shared { 1 } else { 0 }
+      }
+    }
+
     kind = rest.first() else break
     if @extra[kind] < 1 { panic("a repeated kind has an extra holder") }
     @extra[kind] -= 1

@@ -13,6 +13,7 @@ pub type Step =
   | set_limit(Kind, Int, WhenFull)
   | remove_limit(Kind)
   | mask(Mask)
+  | unmask(Mask)
   | restore(Size)
   | abandon(Size)
   | discard(Size)
@@ -37,6 +38,7 @@ fn take_step(edit events: EventLoop<Int>, edit tokens: List<Token>, step: Step) 
     :set_limit(kind, size, when_full) => events.set_limit(kind, size, when_full) catch _ {}
     :remove_limit(kind) => events.remove_limit(kind)
     :mask(kinds) => tokens.push(events.mask(kinds))
+    :unmask(kinds) => _ = events.unmask(kinds)
     :restore(at) => if at < tokens.size {
       match events.restore(tokens.remove(at)) {
         :restored => {}
@@ -193,8 +195,8 @@ pub fn follow_counts(
 
 pub data SectionHistory { delivered: List<Event<Int>>, is_restored: Bool }
 
-// Whatever is done with the other tokens meanwhile, a section is never interrupted by its kinds,
-// and restoring its token brings back the mask from before it.
+// Whatever is unmasked or done with the other tokens meanwhile, a section is never interrupted by
+// its kinds, and restoring its token brings back the mask from before it.
 pub fn run_section(
   edit events: EventLoop<Int>,
   edit others: List<Token>,

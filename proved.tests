@@ -42,6 +42,15 @@ test "a section's run delivers the other kinds, and restores once the inner sect
   }
 }
 
+test "a section's run unmasks an abandoned section's kinds, and not its own" {
+  var events = EventLoop<Int>.new(), others = List<Token>()
+  held: List<Step> = [:mask(Mask.all()), :post(0, 10), :post(1, 20), :abandon(0)]
+  steps = held + [Step.unmask(Mask.all()), :next, :next]
+  history = run_section(edit events, edit others, Mask.of([0]), steps)
+  expect history.delivered == [Event { kind: 1, payload: 20 }] and history.is_restored
+  for _token in take others { panic("the inner section has ended") }
+}
+
 test "a token that another loop refused after each step is abandoned on its own" {
   var events = EventLoop<Int>.new(), elsewhere = EventLoop<Int>.new(), others = List<Token>()
   steps: List<Step> = [:post(0, 10), :mask(Mask.of([1])), :discard(0)]

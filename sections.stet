@@ -2,7 +2,7 @@
 
 import ./counter
 import ./holders { Holders }
-import ./mask { Mask }
+import ./mask { Kind, Mask }
 
 // `loop_id` and `number` tell a section from every other, and `place` is where it's kept while it's
 // open. `kinds` is what it asked to mask, and `earlier` is the mask from just before it did.
@@ -55,6 +55,10 @@ pub type Sections {
   // Every place is in use or ready for reuse, so sections that have ended don't pile up.
   claim @links.size == @in_order.size + @vacant.size
 
+  claim every kind: Kind {
+    @holders.count(kind) == @in_order.count(section => section.kinds.has(kind))
+  }
+
 spec fn place_at(sections: [Section], i: Int) -> Size? { sections.get(i)?.place }
 
 pub fn Sections.new(loop_id: Int) -> Sections {
@@ -84,7 +88,13 @@ pub fn Sections.is_innermost(self, section: Section) -> Bool {
 }
 
 // Returns the kinds that some open section asked for.
-pub fn Sections.held(self) -> Mask { @holders.held }
+pub fn Sections.held(self) -> Mask {
+  claim every kind: Kind {
+    result.has(kind) == @in_order.any(section => section.kinds.has(kind))
+  }
+
+  @holders.held
+}
 
 // Opens a section inside all the others. Inlining this and `remove` saves a quarter of its time.
 pub inline fn Sections.add(edit self, kinds: Mask, earlier: Mask) -> Section {

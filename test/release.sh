@@ -47,12 +47,14 @@ fn main() {
   for _ in 0..3 {
     if events.next() is some(event) { Console.print("{event.payload.id}") }
   }
+
+  Console.print("{events.unmask(Mask.of([0, 2]))} {events.current_mask()}")
 }
 END
 )
 
 expected=$(printf '%s\n' 'refuse 2' '1 1 1' 'push_out 1 1' '1 2 1' 'merge 1' '1 2 2' \
-  '[1, 2] 2 false true 1' 7 8)
+  '[1, 2] 2 false true 1' 7 8 '[2] [1]')
 
 # Takes the lines that go above the program.
 release_with() {

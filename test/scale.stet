@@ -104,6 +104,28 @@ fn nest_and_unwind(edit timings: Timings, count: Int) {
   if events.current_mask() != Mask.empty() { panic("a kind was left masked") }
 }
 
+// Only the middle section asks for kind 1, so a search from either end would be slow to find it.
+fn abandon_and_unmask(edit timings: Timings, count: Int) {
+  var events = EventLoop<Int>.new(), tokens = List<Token>()
+  for n in 0..count {
+    tokens.push(events.mask(Mask.of([if n == count / 2 { 1 } else { 0 }])))
+    _ = events.post(flowing, n)
+  }
+
+  freed = Mask.all().excluding(0).excluding(1)
+  timings.time("abandon a nested section, and unmask its backlog", count, _ => {
+    :abandoned = events.abandon(events.mask(freed.including(0))) else panic("the token is ours")
+    if events.unmask(Mask.all()) != freed { panic("the wrong kinds were unmasked") }
+  })
+
+  for token in take tokens {
+    :abandoned = events.abandon(token) else panic("the token is ours")
+  }
+
+  if events.unmask(Mask.all()) != Mask.of([0, 1]) { panic("a kind was left masked") }
+  if events.pending(flowing) != count { panic("unmasking changed the backlog") }
+}
+
 // A stack is slow for the first of these, a queue for the second and a deque for the last two.
 type Order = outermost_first | innermost_first | middle_outward | every_other
 
@@ -145,6 +167,7 @@ fn measure(count: Int) -> Timings {
     hold_and_release(edit timings, count)
     for when_full in WhenFull.all { post_when_full(when_full, edit timings, count) }
     nest_and_unwind(edit timings, count)
+    abandon_and_unmask(edit timings, count)
     for order in Order.all { abandon_in(order, edit timings, count) }
   }
 
