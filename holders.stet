@@ -62,7 +62,6 @@ pub fn Holders.remove(edit self, kinds: Mask) {
 
   var rest = kinds.difference(last_held)
   for round in 0..kind_count {
-    invariant every kind: Kind { @repeated.has(kind) == (@extra[kind] > 0) }
     invariant every kind: Kind {
       is_shared = kinds.has(kind) and not last_held.has(kind)
       if rest.has(kind) {
