@@ -1,7 +1,7 @@
 # eventmask
 An event loop whose critical sections can hold back some kinds of event while the others keep flowing. A section masks a set of kinds and gets a token. Restoring the token brings back exactly the earlier mask, and releases the events that waited. Sections nest, and a restore that's out of order is refused. A kind can have a limit, so that its events don't pile up.
 
-Your program does its own waiting and I/O. It posts each event as it happens, and handles what `next` returns. A restore only makes events ready, and `next` delivers them, so a handler never runs in the middle of a restore.
+Your program does its own waiting and I/O. It posts each event as it happens, and handles what `next` returns. A restore or an unmask only makes events ready, and `next` delivers them, so a handler never runs in the middle of one.
 
 ## Using it
 Add the package with `stet add DIR local/eventmask`, where DIR is this folder. Then put `may use Random`, indented, below its entry in your package.stet. Each loop draws a random id, by which it tells its own tokens from another loop's. So if you provide `Random` yourself, in a test or a seeded simulation, you have to give each loop different bytes, or one loop's token could end another's section.
@@ -39,7 +39,8 @@ demo/main.stet has two nested sections. To build it as tmp/demo, run `stet build
 | `next()` | Delivers the oldest event whose kind isn't masked now, or returns none. An `Event` has a `kind`, a `payload` and a `count`. |
 | `mask(kinds)` | Begins a section, adds the kinds to the mask, and returns a `Token`. |
 | `restore(token)` | Ends the section and returns `:restored`, or changes nothing and returns `:refused(token, why)`, so that you can try again later. `why` is `:not_innermost` or `:wrong_loop`. |
-| `abandon(token)` | Ends the section, innermost or not, unmasks nothing and returns `:abandoned`. Its kinds stay masked until a token from further out is restored, and **for good if there is none**. For another loop's token, it changes nothing and returns `:refused(token, :wrong_loop)`, so that you can take the token to its own loop. |
+| `abandon(token)` | Ends the section, innermost or not, unmasks nothing and returns `:abandoned`. Its kinds stay masked until a token from further out is restored, or you `unmask` them. For another loop's token, it changes nothing and returns `:refused(token, :wrong_loop)`, so that you can take the token to its own loop. |
+| `unmask(kinds)` | Unmasks the kinds, apart from any that an open section asked for, and returns the `Mask` of those that were masked and now aren't. It needs no token (see After an abandon). |
 | `discard(token)` | Uses up a token whose loop is gone. It's a plain function, which you import, and takes no loop. It always succeeds, and changes no loop. |
 | `current_mask()` | Returns the kinds that are masked. |
 | `pending(kind)` | Counts the events of a kind that are waiting, masked or not. |
@@ -49,11 +50,11 @@ demo/main.stet has two nested sections. To build it as tmp/demo, run `stet build
 
 A `Kind` outside 0 to 63 panics, so check a number from outside with `Kind.of`. Make a `Mask` with `Mask.of(kinds)`, `Mask.empty()` or `Mask.all()`. It has `has`, `kinds`, `first`, `including`, `excluding`, `union`, `difference` and `==`.
 
-`discard` can't tell whether the loop is gone. If the loop is still there, the section stays open on it **for good**: its kinds stay masked, and no token from further out can be restored. So if your loop is still there, use `restore` or `abandon`.
+`discard` can't tell whether the loop is gone. If the loop is still there, the section stays open on it **for good**: its kinds stay masked, even if you `unmask` them, and no token from further out can be restored. So if your loop is still there, use `restore` or `abandon`.
 
 A token has to be restored, abandoned or discarded on every path, so if a call inside a section can fail, as `set_limit` can, catch the failure and restore the token before you pass it on. A token can't go through a port, so tasks that share a loop by one can't hold its tokens.
 
-No call slows down with the number of events or sections, in whatever order the sections end, except that one now and then has to move them to a larger piece of memory. A kind with no limit can fill the memory, and each kind keeps the room for its largest backlog until the loop is dropped.
+No call slows down with the number of events or sections, in whatever order the sections end, except that one now and then has to move them to a larger piece of memory. Beginning or ending a section takes a step for each of its kinds that another open section asked for too. A kind with no limit can fill the memory, and each kind keeps the room for its largest backlog until the loop is dropped.
 
 A program that uses the package can have `must terminate` and `must only panic explicitly`, but not `must not panic`.
 
@@ -94,6 +95,34 @@ An event's `count` is how many posts it stands for: 1, plus 1 for each that was 
 
 A limit belongs to one kind on one loop, and sections never change it. It reserves no memory, and posting to a full kind takes no more.
 
+## After an abandon
+Abandoning a token keeps its kinds quiet while you clean up. When you're done, `unmask` them, and the events that waited are ready again.
+
+```stet
+import local/eventmask { EventLoop, Kind, Mask }
+
+const timer: Kind = 0
+
+fn main() {
+  var events = EventLoop<Text>.new()
+  quiet = Mask.of([timer])
+
+  token = events.mask(quiet)
+  _ = events.post(timer, "tick")
+  :abandoned = events.abandon(token) else panic("the token is ours")  // The section went wrong.
+
+  // Clean up here, while the tick still waits.
+
+  unmasked = events.unmask(quiet)
+  Console.print("unmasked {unmasked}")  // This prints "unmasked [0]".
+  while events.next() is some(event) { Console.print(event.payload) }  // This prints "tick".
+}
+```
+
+Naming a kind that isn't masked is no error, and `Mask.all()` names every kind. If other sections are still open, they keep their promises:
+- **A kind that an open section asked for stays masked,** and isn't in the answer. The call isn't remembered, so if the kind is still masked once that section has ended, unmask it then.
+- **A restore still brings back exactly the mask from when its token was issued.** If that had a kind that you've since unmasked, the kind is masked again. So for an unmask to last, make it after the sections that began while the kind was masked have ended.
+
 ## What's proved
 - No event is delivered while its kind is masked, and `next` returns none only if every pending event is masked.
 - `next` delivers the oldest unmasked event, and `pending` counts those that are left. A merged event is as old as its first post.
@@ -105,9 +134,10 @@ A limit belongs to one kind on one loop, and sections never change it. It reserv
 - Masking adds exactly the kinds that were asked for, and never unmasks one.
 - A restore is accepted exactly when its token's section is the loop's innermost open one, and then the mask is what it was when the token was issued, whatever calls came between. Any other restore changes nothing, and returns the token. It says `:wrong_loop` exactly when the token is another loop's.
 - An abandon is accepted exactly when its token's section is open on the loop. It then ends that section and no other, and changes neither the mask nor the events. Any other abandon, and so any with another loop's token, changes nothing, says `:wrong_loop` and returns the same token.
+- `unmask` never masks a kind, and unmasks exactly the named kinds that are masked and that no open section asked for. Its answer is exactly the kinds that were masked before it and aren't after it. It changes no event, count, limit or section, and allocates nothing.
 - A token can always be abandoned on its own loop, whatever was done with other tokens meanwhile, and however often another loop has refused it.
 - Over any run of calls, a token that isn't discarded is used up exactly when its section ends.
-- A section's kinds stay masked for as long as it's open, whatever is done with other tokens.
+- A section's kinds stay masked for as long as it's open, whatever is unmasked or done with other tokens.
 - A loop's id is a random draw from 2^63 − 1 numbers, and never changes.
 - No call on a loop panics, except that `post` and `mask` may when they add one to a count, which starts at zero for a loop and at one for an event (see below). `discard` always returns.
 - `Mask.of`, `empty`, `all` and the set operations give exactly the kinds that they should. `first` gives the lowest, `kinds` lists them in ascending order, and two masks are equal exactly when they have the same kinds.
@@ -118,10 +148,10 @@ Where the proofs stop:
 
 ## What's checked in other ways
 - The compiler refuses a program that forges, copies, inspects, prints or drops a token, or uses one twice. test/misuse.sh tries each, from a program that has added the package. The debug print `trace` does take a token, and shows nothing that's in it. A panic inside a section loses its token, and leaves the section open.
-- `discard` can't change a loop, since it isn't given one, and a token doesn't refer to one.
+- `discard` can't change a loop, since it isn't given one, and a token doesn't refer to one. Nor can `unmask` reach any loop but its own.
 - The wording of refusals, and how a mask prints, are only tested. So is what becomes of the outer tokens once one is discarded.
 - Two loops that hand each other their tokens are compared with a plain model, on generated steps.
-- Speed is only tested. test/scale.stet fails if a call typically takes over ten times as long with a million events or sections as with 5,000. It abandons sections in four orders, and posts to a full kind in each way.
+- Speed is only tested. test/scale.stet fails if a call typically takes over ten times as long with a million events or sections as with 5,000. It abandons sections in four orders, unmasks among them, and posts to a full kind in each way.
 - That a full kind takes no more memory is only tested. test/memory.stet posts ten million timers to one in each way, within 1 MB.
 - test/readme.sh builds and runs the examples above, and test/release.sh releases a program that makes every call, with and without `must` lines.
-- The counts of events added, of tokens issued and of each event's posts are checked at run time, and panic rather than wrap after 2^63 − 1.
+- The counts of events added, of tokens issued, of the open sections that share a kind and of each event's posts are checked at run time, and panic rather than wrap after 2^63 − 1.

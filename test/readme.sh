@@ -17,3 +17,4 @@ check() {
 
 check 1 key tick
 check 2 'tick 10000 (10000)' 'key (1)'
+check 3 'unmasked [0]' tick
