@@ -126,25 +126,25 @@ Naming a kind that isn't masked is no error, and `Mask.all()` names every kind. 
 ## What's proved
 - No event is delivered while its kind is masked, and `next` returns none only if every pending event is masked.
 - `next` delivers the oldest unmasked event, and `pending` counts those that are left. A merged event is as old as its first post.
-- Over any run of calls, each payload that's posted is still pending, or was delivered, or was handed back, and just once. Each kind's are delivered in the order that they were posted. Nothing is handed back for a kind that has had no limit.
+- No payload is lost or repeated: each one that you post is still pending, or was delivered, or was handed back. A kind's payloads are delivered in the order that you posted them, and none is handed back if the kind has never had a limit.
 - A kind never has more events pending than its limit.
 - A post is added exactly when its kind isn't full. Otherwise it does just what the table under Limits says. It never changes another kind's events, the mask or the sections.
-- Over any run of calls, the counts of a kind's pending, delivered and pushed-out events add up to its posts that weren't refused. Each count is 1 if the kind has had no limit.
-- A new loop has no limits. `set_limit` fails exactly when and as its row says, and allocates nothing. It and `remove_limit` change only that kind's limit, and no other call changes one.
+- No post goes uncounted: the `count`s of a kind's pending, delivered and pushed-out events add up to the number of its posts that weren't refused. Each `count` is 1 if the kind has never had a limit.
+- A new loop has no limits. `set_limit` fails exactly when the size is under 1 or under the number pending, says which, and allocates nothing. It and `remove_limit` change only that kind's limit, and no other call changes a limit.
 - Masking adds exactly the kinds that were asked for, and never unmasks one.
 - A restore is accepted exactly when its token's section is the loop's innermost open one, and then the mask is what it was when the token was issued, whatever calls came between. Any other restore changes nothing, and returns the token. It says `:wrong_loop` exactly when the token is another loop's.
-- An abandon is accepted exactly when its token's section is open on the loop. It then ends that section and no other, and changes neither the mask nor the events. Any other abandon, and so any with another loop's token, changes nothing, says `:wrong_loop` and returns the same token.
+- An abandon is accepted exactly when its token's section is open on the loop. It then ends that section and no other, and changes neither the mask nor the events. Otherwise, as with another loop's token, it changes nothing, says `:wrong_loop` and returns the token.
 - `unmask` never masks a kind, and unmasks exactly the named kinds that are masked and that no open section asked for. Its answer is exactly the kinds that were masked before it and aren't after it. It changes no event, count, limit or section, and allocates nothing.
 - A token can always be abandoned on its own loop, whatever was done with other tokens meanwhile, and however often another loop has refused it.
-- Over any run of calls, a token that isn't discarded is used up exactly when its section ends.
-- A section's kinds stay masked for as long as it's open, whatever is unmasked or done with other tokens.
+- A token that isn't discarded is used up exactly when its section ends.
+- The kinds that a section asked for stay masked for as long as it's open, whatever is unmasked or done with other tokens. A kind that was already masked, and that it didn't ask for, can be unmasked meanwhile.
 - A loop's id is a random draw from 2^63 − 1 numbers, and never changes.
-- No call on a loop panics, except that `post` and `mask` may when they add one to a count, which starts at zero for a loop and at one for an event (see below). `discard` always returns.
+- Given kinds from 0 to 63, no call on a loop panics, unless one of its counters runs out in `post` or `mask`. The counters start at 0 or 1, and go up by one at a time. That they last until 2^63 − 1 is only tested. `discard` always returns.
 - `Mask.of`, `empty`, `all` and the set operations give exactly the kinds that they should. `first` gives the lowest, `kinds` lists them in ascending order, and two masks are equal exactly when they have the same kinds.
 
 Where the proofs stop:
 - They're checked for events that carry an Int, and assume that memory doesn't run out.
-- They tell loops apart by their ids. That two loops get different ids is a matter of chance (NOTES.md), and needs real random numbers.
+- The rules about another loop's token assume that the two loops have different ids. With real random numbers that's all but certain (NOTES.md). Two loops that are given the same random bytes can accept each other's tokens.
 
 ## What's checked in other ways
 - The compiler refuses a program that forges, copies, inspects, prints or drops a token, or uses one twice. test/misuse.sh tries each, from a program that has added the package. The debug print `trace` does take a token, and shows nothing that's in it. A panic inside a section loses its token, and leaves the section open.
