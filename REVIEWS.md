@@ -18,3 +18,20 @@ README.md describes each of these, so none counts as a bug. The first three can 
 The owner has already accepted these two (b862464), and they're unchanged:
 - Of two loops that are given the same random bytes, one accepts the other's token.
 - A loop keeps each kind's largest backlog. Posting and then delivering a million Ints of each kind in turn takes 1.7 GB.
+
+## 2027-01-07, of ba2d454
+**No bug was found.** This looked where the review above didn't, again from separate programs. The code is the same, so that review's gaps stand.
+
+### What was tried
+- Other targets. 278,000 random calls on two loops, against a model in Python, with kinds and limits on both sides of 32 and 53 bits. Every answer matched in a native build, and in libraries for JavaScript, Wasm, Python and Go (64-bit and 32-bit).
+- Payloads with a cleanup. Each was closed exactly once, whether it was delivered, handed back in any of the three ways, left in a dropped loop, or pending when its task panicked.
+- A release under all three `must` lines, whose payloads were those, NaNs, trees, maps, masks and `Frozen` values. Also releasing and publishing the package, and using it both directly and through a second package.
+- A shared loop. Four cores posted a million events through a locked port, and each came once and in order. Eight tasks' overlapping sections, with their tokens kept beside the loop, weren't interrupted and left the mask empty.
+- A deadline and an isolated panic inside a section, after which the token still restored. README.md says that a panic loses a token, but I found no way for the loop to outlive that: the compiler refused to move a token into an isolated task, or to export one.
+- Forging a token by a port or a test's generated values, and dropping one by a cleanup, a `Frozen`, a race or a failing task. Each was refused. `trace` of a loop does show its id and its sections, but no call takes those.
+- Long runs. 4.4 billion merges and as many push-outs kept the right count and order. 100 million overlapping sections, and a million dropped loops, each stayed within 13 MB. A 50 MB payload is as quick as one of 10 bytes, and a million open sections are quick in a user's test too. An empty loop takes 4 KB.
+
+### Gap for the owner to decide
+1. **A kind that pushes out can starve, though it isn't masked.** Limit kind 0 (readings) to 1, pushing out, and post one input of kind 1. Then, a million times, post a reading, post an input and take one event. Every event is an input, and **no reading is ever delivered**, though the mask is `[]` and only one input is left waiting after each round. With `:merge` or `:refuse`, 1,412 readings are delivered. It also starves with a limit of 10 and 20 inputs waiting.
+
+   Each new reading goes to the back, as the ticket for limits asked, and is pushed out before it reaches the front. Every payload is handed back, so this isn't a bug. But README.md recommends `:push_out` for readings, and doesn't warn that a busy program may then get none at all.
