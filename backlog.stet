@@ -40,12 +40,24 @@ pub type Backlog<T: Owned> {
   claim every kind: Kind { @occupied.has(kind) == (@queues[kind].size > 0) }
   claim every kind: Kind { is_in_order(@queues[kind].items(), @arrivals) }
   claim every kind: Kind {
+    every other: Kind {
+      other == kind or have_no_tie(@queues[kind].items(), @queues[other].items())
+    }
+  }
+
+  claim every kind: Kind {
     if @limits[kind] is some(limit) { limit.size >= 1 and @queues[kind].size <= limit.size }
   }
 
 spec fn is_in_order<T: Owned>(entries: [Entry<T>], arrivals: Int) -> Bool {
   every i in 0..entries.size {
     entries[i].arrival < arrivals and every j in 0..i { entries[j].arrival < entries[i].arrival }
+  }
+}
+
+spec fn have_no_tie<T: Owned>(ours: [Entry<T>], theirs: [Entry<T>]) -> Bool {
+  every i in 0..ours.size {
+    every j in 0..theirs.size { ours[i].arrival != theirs[j].arrival }
   }
 }
 

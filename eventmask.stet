@@ -117,6 +117,11 @@ pub fn EventLoop.post(edit self, kind: Kind, take payload: T) -> PostOutcome<T> 
 
   claim never panics except [counter.next]
 
+  // It never changes which kind is delivered next, if an event was already ready.
+  claim every ready: Kind {
+    if (old self).is_next(ready) { @is_next(ready) }
+  }
+
   // The limit alone decides which of the four things happens.
   claim if (old self).limit(kind) is some(limit) and before.size == limit.size {
     match limit.when_full {
@@ -195,6 +200,7 @@ pub fn EventLoop.next(edit self) -> Event<T>? {
     }
   }
 
+  claim every kind: Kind { (result?.kind == kind) == (old self).is_next(kind) }
   claim identical(@nesting, old @nesting)
 
   @backlog.pop(@nesting.mask)
@@ -313,6 +319,16 @@ pub spec fn EventLoop.sections(self) -> [Section] { @nesting.open.in_order }
 
 // The pending events of one kind, oldest first.
 pub spec fn EventLoop.waiting(self, kind: Kind) -> [Entry<T>] { @backlog.waiting(kind) }
+
+// Whether `next` would deliver an event of this kind.
+pub spec fn EventLoop.is_next(self, kind: Kind) -> Bool {
+  not @current_mask().has(kind) and @waiting(kind).size > 0 and every other: Kind {
+    other == kind
+      or @current_mask().has(other)
+      or @waiting(other).size == 0
+      or @waiting(kind)[0].arrival < @waiting(other)[0].arrival
+  }
+}
 
 // Whether this has the same sections, mask and events as `before`, and the same other limits.
 spec fn EventLoop.differs_only_in_limit(self, before: EventLoop<T>, kind: Kind) -> Bool {

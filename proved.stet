@@ -3,6 +3,7 @@
 part proofs/one_call
 
 import ./eventmask { Event, EventLoop, Kind, Mask, PostOutcome, Section, Token, WhenFull, discard }
+import ./mask { kind_count }
 import ./nesting { section_of }
 import ./subsequence { is_subsequence }
 
@@ -191,6 +192,38 @@ pub fn follow_counts(
   }
 
   CountHistory { refused, left }
+}
+
+// How many events of the kinds under `end` are pending.
+spec fn pending_under(events: EventLoop<Int>, end: Int) -> Int {
+  if 0 < end <= kind_count {
+    pending_under(events, end - 1) + events.waiting(end - 1).size
+  } else {
+    0
+  }
+}
+
+// No kind is starved, whatever is posted and whatever limits are set. This takes steps until a kind
+// is delivered or masked, and returns how many calls of `next` didn't deliver it.
+pub fn wait_for_kind(
+  edit events: EventLoop<Int>,
+  edit tokens: List<Token>,
+  watched: Kind,
+  steps: [Step],
+) -> Int {
+  proved require events.pending(watched) > 0
+
+  claim result < pending_under(old events, kind_count)
+
+  var misses = 0
+  for step in steps {
+    if events.current_mask().has(watched) { break }
+    answer = take_step(edit events, edit tokens, step)
+    if answer.delivered_of(watched) is not none { break }
+    if step is :next { misses += 1 }
+  }
+
+  misses
 }
 
 pub data SectionHistory { delivered: List<Event<Int>>, is_restored: Bool }

@@ -31,6 +31,15 @@ test "a run records the counts that leave the loop, and the posts that were refu
   for _token in take tokens { panic("no section was begun") }
 }
 
+test "a wait counts the deliveries before its kind's, and ends if the kind is masked" {
+  (middle, misses) = each((Step.post(1, 40), 2), (Step.mask(Mask.of([0])), 1))
+  var events = EventLoop<Int>.new(), tokens = List<Token>()
+  for kind in [1, 63, 0] { expect events.post(kind, 10) == :added }
+  steps: List<Step> = [:next, middle, :next, :next, :next]
+  expect wait_for_kind(edit events, edit tokens, 0, steps) == misses
+  for token in take tokens { discard(token) }
+}
+
 test "a section's run delivers the other kinds, and restores once the inner section has ended" {
   (ending, is_restored) = each((Step.restore(0), true), (Step.abandon(0), true), (Step.next, false))
   var events = EventLoop<Int>.new(), others = List<Token>()
