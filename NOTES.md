@@ -1,14 +1,13 @@
 # Notes
 
 ## Open questions
-1. Should `unmask` free a kind that an open section asked for? The ticket says that it unmasks the kinds that I name, but that would let one section's cleanup interrupt another section, against rule 6. So such a kind stays masked and isn't in the answer, and the other kinds that I name are unmasked.
-2. Should an `unmask` inside a section outlast that section's restore? The ticket doesn't say, and rule 4 stands. So the restore masks the kind again if it was masked when the token was issued, and I have to unmask it again.
+None.
 
 ## Rules that must always hold
 1. No event is delivered while its kind is masked, and the other kinds keep flowing.
 2. No payload vanishes or comes twice. Each that I post is still pending, or was delivered, or was handed back to me, and those of one kind are delivered in the order that I posted them.
 3. Masking adds the kinds that I asked for, and never unmasks one.
-4. Restoring my token brings back exactly the mask from when it was issued.
+4. Restoring my token brings back exactly the mask from when it was issued, even a kind that was unmasked meanwhile.
 5. A token is restored only once, and only while it's the innermost one outstanding on its own loop. Any other restore is refused and changes nothing.
 6. While my section is open, nothing that another section does can unmask my kinds, and nor can `unmask`.
 7. Nobody can forge, copy, inspect, print or silently drop a token.
@@ -21,9 +20,11 @@
 14. A payload is handed back only as the answer to my own post of its kind, when that kind is full. That isn't delivering, so it happens whether or not the kind is masked.
 15. A refused post or a refused limit changes nothing.
 16. Setting, changing or removing a limit never touches a pending event or its count. Beginning or ending a section never changes a limit.
-17. `unmask` never masks a kind, and never unmasks one that I didn't name. It unmasks each that I name, unless an open section asked for it.
+17. `unmask` never masks a kind, and never unmasks one that I didn't name. It unmasks each that I name, unless an open section asked for it, even one whose token was discarded.
 18. Its answer is exactly the kinds that were masked before it and aren't after it.
 19. It never loses, repeats or reorders a pending event. It delivers nothing, begins and ends no section, and changes no limit, no count and no other loop.
+20. No kind is starved. If a kind has an event pending and stays unmasked, I get one of its events within as many deliveries as there are events pending now, whatever is posted and whatever limits are set meanwhile.
+21. A post never changes which kind is delivered next, if an event was already ready.
 
 ## Other rules
 - A loop's id is 63 random bits, so two loops could share one, with a chance of about 1 in 9 × 10^18 for each pair.

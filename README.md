@@ -36,7 +36,7 @@ demo/main.stet has two nested sections. To build it as tmp/demo, run `stet build
 |-|-|
 | `EventLoop<T>.new()` | Makes a loop whose events each carry a T. |
 | `post(kind, payload)` | Records that an event has arrived, and returns `:added`. If the kind is full, it hands a payload back instead (see Limits). |
-| `next()` | Delivers the oldest event whose kind isn't masked now, or returns none. An `Event` has a `kind`, a `payload` and a `count`. |
+| `next()` | Delivers the first event in line whose kind isn't masked now, or returns none. Events line up as they arrive, and only pushing out moves one up (see Limits). An `Event` has a `kind`, a `payload` and a `count`. |
 | `mask(kinds)` | Begins a section, adds the kinds to the mask, and returns a `Token`. |
 | `restore(token)` | Ends the section and returns `:restored`, or changes nothing and returns `:refused(token, why)`, so that you can try again later. `why` is `:not_innermost` or `:wrong_loop`. |
 | `abandon(token)` | Ends the section, innermost or not, unmasks nothing and returns `:abandoned`. Its kinds stay masked until a token from further out is restored, or you `unmask` them. For another loop's token, it changes nothing and returns `:refused(token, :wrong_loop)`, so that you can take the token to its own loop. |
@@ -64,8 +64,10 @@ A new loop has no limits. A kind is full when it has as many events pending as i
 | `when_full` | Choose it for | What a post does | What it returns |
 |-|-|-|-|
 | `:refuse` | Data that you can stop reading, and mustn't lose | Nothing. Post it again once you've taken an event of that kind. | `:refused(payload)`, with the new payload |
-| `:push_out` | Readings, where only the latest few matter | Removes the kind's oldest event. The new one waits behind every pending event. | `:pushed_out(event)`, with the oldest event |
+| `:push_out` | Readings, where only the latest few matter | Removes the kind's oldest event, and adds the new one. The kind's oldest remaining event takes over the removed one's place, so the kind keeps its turn. | `:pushed_out(event)`, with the oldest event |
 | `:merge` | Ticks, where you need the latest and how many there were | Replaces the payload of the kind's newest event, and adds 1 to its count. That event keeps its place, so a fast timer isn't sent to the back again and again. | `:merged(payload)`, with the old payload |
+
+With `:push_out` and a limit of 1, the event that takes over the place is the new one. With a larger limit, the new one waits behind every pending event. The event that moves up keeps its own payload and count, and no other event moves. It's the same whether or not the kind is masked.
 
 This timer merges, so the key waits behind one tick, and not 10,000.
 

@@ -3,7 +3,8 @@
 import ./counter
 import ./mask { Kind, Mask, kind_count }
 
-// `arrival` counts the events that came before this one, of any kind.
+// `arrival` is the event's place among the events of all kinds. It counts those that came before
+// this one, unless this one has taken over the place of an event that was pushed out.
 pub data Entry<T: Owned> { arrival: Int, payload: T, count: Int }
 
 // `count` is how many posts the event stands for: 1, plus 1 for each that was merged into it.
@@ -96,12 +97,7 @@ pub fn Backlog.post(edit self, kind: Kind, take payload: T) -> PostOutcome<T> {
   if @limit(kind) is some(limit) and @count(kind) >= limit.size {
     match limit.when_full {
       :refuse => :refused(payload)
-      :push_out => {
-        // This comes first, so that the queue never needs room for more than its limit.
-        oldest = @pop_kind(kind)
-        @push(kind, payload)
-        :pushed_out(oldest)
-      }
+      :push_out => :pushed_out(@push_out(kind, payload))
       :merge => :merged(@merge(kind, payload))
     }
   } else {
@@ -126,6 +122,19 @@ fn Backlog.push(edit self, kind: Kind, take payload: T) {
   @arrivals = counter.next(@arrivals)
 }
 
+// Adds an event to a full kind, and returns its oldest. The oldest that remains takes over that
+// one's place, so the kind keeps its turn however often it's posted to.
+fn Backlog.push_out(edit self, kind: Kind, take payload: T) -> Event<T> {
+  place = @first_arrival(kind)
+
+  // This comes before the push, so that the queue never needs room for more than its limit.
+  oldest = @pop_kind(kind)
+  @push(kind, payload)
+  edit first = @queues[kind].first() else panic("an event was just added")
+  first.arrival = place
+  oldest
+}
+
 // Gives a kind's newest event a new payload, and returns its old one. The event keeps its place.
 fn Backlog.merge(edit self, kind: Kind, take payload: T) -> T {
   edit newest = @queues[kind].last() else panic("a full kind has an event")
@@ -133,7 +142,7 @@ fn Backlog.merge(edit self, kind: Kind, take payload: T) -> T {
   replace(edit newest.payload, payload)
 }
 
-// Removes and returns the oldest event whose kind isn't in `skipped`.
+// Removes and returns the first event in line whose kind isn't in `skipped`.
 pub fn Backlog.pop(edit self, skipped: Mask) -> Event<T>? {
   claim @arrivals == old @arrivals and @limits == old @limits
   claim if result is some(event) {
@@ -171,7 +180,7 @@ pub spec fn Backlog.is_after_popping(self, before: Backlog<T>, event: Event<T>) 
     }
 }
 
-// Returns the candidate whose first event arrived earliest.
+// Returns the candidate whose first event has the earliest place.
 fn Backlog.oldest_kind(self, candidates: Mask) -> Kind? {
   proved require every kind: Kind {
     if candidates.has(kind) { @occupied.has(kind) }
@@ -207,7 +216,7 @@ fn Backlog.oldest_kind(self, candidates: Mask) -> Kind? {
 }
 
 // The panic is written out because a user's release doesn't take this package's claims as given,
-// and would refuse a plain `[0]`. `EventLoop.next` is proved never to reach it.
+// and would refuse a plain `[0]`. `post` and `next` are proved never to reach it.
 fn Backlog.first_arrival(self, kind: Kind) -> Int {
   @queues[kind].first()?.arrival else panic("an occupied kind has an event")
 }

@@ -112,6 +112,7 @@ pub fn EventLoop.remove_limit(edit self, kind: Kind) {
 
 // Records that an event has arrived. It waits behind every pending event, unless its kind is full.
 // Then the kind's limit says what happens, masked or not, and the outcome hands a payload back.
+// If an event is pushed out, the kind's oldest remaining event takes over its place.
 pub fn EventLoop.post(edit self, kind: Kind, take payload: T) -> PostOutcome<T> {
   spec before = (old self).waiting(kind)
 
@@ -147,16 +148,27 @@ pub fn EventLoop.post(edit self, kind: Kind, take payload: T) -> PostOutcome<T> 
       and event.kind == kind
       and identical(event.payload, before[0].payload)
       and event.count == before[0].count
-      and identical(@waiting(kind)[..before.size - 1], before[1..])
+      and @waiting(kind)[0].arrival == before[0].arrival
+  }
+
+  // The event that takes over that place keeps its own payload and count, and no other one moves.
+  claim if result is :pushed_out(_) and before.size > 1 {
+    identical(@waiting(kind)[0].payload, before[1].payload)
+      and @waiting(kind)[0].count == before[1].count
+      and identical(@waiting(kind)[1..before.size - 1], before[2..])
   }
 
   claim if result is :added | :pushed_out(_) {
     @waiting(kind).last() is some(added)
       and identical(added.payload, old payload)
       and added.count == 1
-      and every other: Kind {
-        every entry in (old self).waiting(other) { entry.arrival < added.arrival }
-      }
+  }
+
+  // The new event waits behind every other, unless it's the one that takes over a place.
+  claim if result is :added or (result is :pushed_out(_) and before.size > 1) {
+    @waiting(kind).last() is some(added) and every other: Kind {
+      every entry in (old self).waiting(other) { entry.arrival < added.arrival }
+    }
   }
 
   claim if result is :merged(returned) {
@@ -179,8 +191,8 @@ pub fn EventLoop.post(edit self, kind: Kind, take payload: T) -> PostOutcome<T> 
   @backlog.post(kind, payload)
 }
 
-// Delivers the oldest event whose kind isn't masked, or returns none if there isn't one. The mask
-// that counts is the one in force now, and not the one when the event arrived.
+// Delivers the first event in line whose kind isn't masked, or returns none if there isn't one. The
+// mask that counts is the one in force now, and not the one when the event arrived.
 pub fn EventLoop.next(edit self) -> Event<T>? {
   claim never panics
   claim (result is none)

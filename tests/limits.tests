@@ -3,6 +3,7 @@
 import eventmask { Event, EventLoop, Kind, Limit, LimitRefusal, Mask, Token }
 
 const timer: Kind = 0
+const reading: Kind = 0
 const input: Kind = 1
 const incoming: Kind = 2
 
@@ -37,16 +38,58 @@ test "a full kind refuses a post until an event is taken" {
   expect drain(edit events) == ["b", "key", "c"]
 }
 
-test "an event that pushes another out waits behind every pending event" {
+test "with a limit of 1, the new event takes the place of the one that it pushes out" {
   var events = EventLoop<Text>.new()
-  events.set_limit(timer, 1, :push_out)
-  token = events.mask(Mask.of([timer]))
-  add(edit events, timer, ["t1"])
+  events.set_limit(reading, 1, :push_out)
+  token = events.mask(Mask.of([reading]))
+  add(edit events, reading, ["r1"])
   add(edit events, input, ["key"])
-  expect events.post(timer, "t2") == :pushed_out(Event { kind: timer, payload: "t1" })
-  expect events.post(timer, "t3") == :pushed_out(Event { kind: timer, payload: "t2" })
+  expect events.post(reading, "r2") == :pushed_out(Event { kind: reading, payload: "r1" })
+  expect events.post(reading, "r3") == :pushed_out(Event { kind: reading, payload: "r2" })
   finish(edit events, token)
-  expect drain(edit events) == ["key", "t3"]
+  expect drain(edit events) == ["r3", "key"]
+}
+
+test "with a larger limit, only the oldest remaining event moves up, and the new one is last" {
+  var events = EventLoop<Text>.new()
+  events.set_limit(reading, 3, :push_out)
+  for (data_payload, reading_payload) in [("a", "r1"), ("b", "r2"), ("c", "r3")] {
+    add(edit events, incoming, [data_payload])
+    add(edit events, reading, [reading_payload])
+  }
+
+  add(edit events, incoming, ["d"])
+  expect events.post(reading, "r4") == :pushed_out(Event { kind: reading, payload: "r1" })
+  expect drain(edit events) == ["a", "r2", "b", "c", "r3", "d", "r4"]
+}
+
+test "the event that moves up keeps its own payload and count" {
+  var events = EventLoop<Text>.new()
+  events.set_limit(reading, 2, :merge)
+  add(edit events, reading, ["r1"])
+  add(edit events, input, ["key"])
+  add(edit events, reading, ["r2"])
+  expect events.post(reading, "r3") == :merged("r2")
+
+  events.set_limit(reading, 2, :push_out)
+  expect events.post(reading, "r4") == :pushed_out(Event { kind: reading, payload: "r1" })
+  events.remove_limit(reading)
+  expect events.next() == Event { kind: reading, payload: "r3", count: 2 }
+  expect drain(edit events) == ["key", "r4"]
+}
+
+test "two kinds that push out each keep their turn, until it's taken" {
+  var events = EventLoop<Text>.new()
+  events.set_limit(reading, 1, :push_out)
+  events.set_limit(63, 1, :push_out)
+  add(edit events, 63, ["x1"])
+  add(edit events, reading, ["r1"])
+  expect events.post(reading, "r2") == :pushed_out(Event { kind: reading, payload: "r1" })
+  expect events.post(63, "x2") == :pushed_out(Event { kind: 63, payload: "x1" })
+  expect events.next() == Event { kind: 63, payload: "x2" }
+  add(edit events, 63, ["x3"])
+  expect events.post(reading, "r3") == :pushed_out(Event { kind: reading, payload: "r2" })
+  expect drain(edit events) == ["r3", "x3"]
 }
 
 test "a post pushes out the oldest event of its own kind, and not the oldest of all" {
@@ -88,7 +131,7 @@ test "a post merges into the newest event, which keeps its count when it's pushe
   events.set_limit(incoming, 2, :push_out)
   expect events.post(incoming, "e") == :pushed_out(Event { kind: incoming, payload: "a", count: 1 })
   expect events.post(incoming, "f") == :pushed_out(Event { kind: incoming, payload: "d", count: 3 })
-  expect drain(edit events) == ["key", "e", "f"]
+  expect drain(edit events) == ["e", "key", "f"]
 }
 
 test "an event keeps its count when its limit is removed" {

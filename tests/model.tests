@@ -61,7 +61,10 @@ fn Model.post(edit self, kind: Kind, payload: Int) -> PostOutcome<Int> {
     :push_out => {
       oldest = @pending.find_where(event => event.kind == kind) else panic("the kind is full")
       @pending.push(Event { kind, payload })
-      :pushed_out(@pending.remove(oldest))
+      behind = @pending[oldest + 1..].find_where(event => event.kind == kind)
+        else panic("the new event remains")
+      moving_up = @pending.remove(oldest + 1 + behind)
+      :pushed_out(replace(edit @pending[oldest], moving_up))
     }
     :merge => {
       newest = @pending.find_last_where(event => event.kind == kind) else panic("the kind is full")
