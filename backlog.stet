@@ -125,6 +125,21 @@ fn Backlog.push(edit self, kind: Kind, take payload: T) {
 // Adds an event to a full kind, and returns its oldest. The oldest that remains takes over that
 // one's place, so the kind keeps its turn however often it's posted to.
 fn Backlog.push_out(edit self, kind: Kind, take payload: T) -> Event<T> {
+  proved require @count(kind) > 0
+
+  spec before = (old self).waiting(kind)
+  spec remaining = before[1..] + [Entry { arrival: old @arrivals, payload: old payload, count: 1 }]
+
+  claim @arrivals == old @arrivals + 1 and @limits == old @limits
+  claim identical(result, Event { kind, payload: before[0].payload, count: before[0].count })
+  claim identical(
+    @waiting(kind),
+    [Entry { ..remaining[0], arrival: before[0].arrival }] + remaining[1..],
+  )
+  claim every other: Kind {
+    other == kind or identical(@waiting(other), (old self).waiting(other))
+  }
+
   place = @first_arrival(kind)
 
   // This comes before the push, so that the queue never needs room for more than its limit.
