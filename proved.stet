@@ -224,6 +224,7 @@ pub fn wait_for_kind(
   proof fewer_ahead_than_pending(events, watched, turn, kind_count)
   var misses = 0
   for step in steps {
+    // The kind's turn never moves, even if the event that had it is pushed out.
     invariant places(events, watched).first() == turn
     invariant misses + ahead_under(events, turn, kind_count) < pending_under(old events, kind_count)
 
