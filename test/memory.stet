@@ -43,6 +43,10 @@ fn main() {
     if hold_in_little_memory(1, when_full) != [expected] { panic("{when_full} delivered wrongly") }
   }
 
+  // With a larger limit, the event that moves up isn't the new one.
+  latest = List.filled_by(1_024, n => tick(posts - 1_023 + n, count: 1))
+  if hold_in_little_memory(1_024, :push_out) != latest { panic("the latest timers weren't kept") }
+
   // This shows that the memory limit would have stopped a pile.
   _ = hold_in_little_memory(posts, :refuse) catch tasks.StopReport(report) {
     if report.reason is :memory { return }
