@@ -127,10 +127,12 @@ Naming a kind that isn't masked is no error, and `Mask.all()` names every kind. 
 
 ## What's proved
 - No event is delivered while its kind is masked, and `next` returns none only if every pending event is masked.
-- `next` delivers the oldest unmasked event, and `pending` counts those that are left. A merged event is as old as its first post.
+- `next` delivers the first unmasked event in line, and `pending` counts those that are left. An event that's added joins the back, and a merged event keeps its place.
+- No kind is starved. If a kind has an event pending and stays unmasked, you get one of its events within as many calls of `next` as there are events pending now, whatever is posted and whatever limits are set meanwhile.
+- A post never changes which kind is delivered next, if an event was already ready.
 - No payload is lost or repeated: each one that you post is still pending, or was delivered, or was handed back. A kind's payloads are delivered in the order that you posted them, and none is handed back if the kind has never had a limit.
 - A kind never has more events pending than its limit.
-- A post is added exactly when its kind isn't full. Otherwise it does just what the table under Limits says. It never changes another kind's events, the mask or the sections.
+- A post is added exactly when its kind isn't full. Otherwise it does just what Limits says, including which event takes over a place. It never changes another kind's events, the mask or the sections.
 - No post goes uncounted: the `count`s of a kind's pending, delivered and pushed-out events add up to the number of its posts that weren't refused. Each `count` is 1 if the kind has never had a limit.
 - A new loop has no limits. `set_limit` fails exactly when the size is under 1 or under the number pending, says which, and allocates nothing. It and `remove_limit` change only that kind's limit, and no other call changes a limit.
 - Masking adds exactly the kinds that were asked for, and never unmasks one.
@@ -154,6 +156,6 @@ Where the proofs stop:
 - The wording of refusals, and how a mask prints, are only tested. So is what becomes of the outer tokens once one is discarded.
 - Two loops that hand each other their tokens are compared with a plain model, on generated steps.
 - Speed is only tested. test/scale.stet fails if a call typically takes over ten times as long with a million events or sections as with 5,000. It abandons sections in four orders, unmasks among them, and posts to a full kind in each way.
-- That a full kind takes no more memory is only tested. test/memory.stet posts ten million timers to one in each way, within 1 MB.
+- That a full kind takes no more memory is only tested. test/memory.stet posts ten million timers to one in each way, and pushes out with limits of 1 and 1,024, within 1 MB.
 - test/readme.sh builds and runs the examples above, and test/release.sh releases a program that makes every call, with and without `must` lines.
 - The counts of events added, of tokens issued, of the open sections that share a kind and of each event's posts are checked at run time, and panic rather than wrap after 2^63 − 1.
