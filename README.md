@@ -148,7 +148,7 @@ Naming a kind that isn't masked is no error, and `Mask.all()` names every kind. 
 
 Where the proofs stop:
 - They're checked for events that carry an Int, and assume that memory doesn't run out.
-- The rules about another loop's token assume that the two loops have different ids. With real random numbers that's all but certain (NOTES.md). Two loops that are given the same random bytes can accept each other's tokens.
+- The rules about another loop's token assume that the two loops have different ids. An id is 63 random bits, so two loops share one with a chance of about 1 in 9 × 10^18. Two loops that are given the same random bytes can accept each other's tokens.
 
 ## What's checked in other ways
 - The compiler refuses a program that forges, copies, inspects, prints or drops a token, or uses one twice. test/misuse.sh tries each, from a program that has added the package. The debug print `trace` does take a token, and shows nothing that's in it. A panic inside a section loses its token, and leaves the section open.
