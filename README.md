@@ -64,7 +64,7 @@ A new loop has no limits. A kind is full when it has as many events pending as i
 | `when_full` | Choose it for | What a post does | What it returns |
 |-|-|-|-|
 | `:refuse` | Data that you can stop reading, and mustn't lose | Nothing. Post it again once you've taken an event of that kind. | `:refused(payload)`, with the new payload |
-| `:push_out` | Readings, where only the latest few matter | Removes the kind's oldest event, and adds the new one. The kind's oldest remaining event takes over the removed one's place, so the kind keeps its turn. | `:pushed_out(event)`, with the oldest event |
+| `:push_out` | Readings, where only the latest few matter | Removes the kind's oldest event, and adds the new one. The kind's oldest remaining event takes over the removed one's place, so the kind isn't sent to the back. | `:pushed_out(event)`, with the oldest event |
 | `:merge` | Ticks, where you need the latest and how many there were | Replaces the payload of the kind's newest event, and adds 1 to its count. That event keeps its place, so a fast timer isn't sent to the back again and again. | `:merged(payload)`, with the old payload |
 
 With `:push_out` and a limit of 1, the event that takes over the place is the new one. With a larger limit, the new one waits behind every pending event. The event that moves up keeps its own payload and count, and no other event moves. It's the same whether or not the kind is masked.

@@ -3,9 +3,9 @@
 import ./counter
 import ./mask { Kind, Mask, kind_count }
 
-// `arrival` is the event's place among the events of all kinds. It counts those that came before
-// this one, unless this one has taken over the place of an event that was pushed out.
-pub data Entry<T: Owned> { arrival: Int, payload: T, count: Int }
+// A pending event. `place` is its place in line among the events of all kinds, and the lowest is
+// first. It isn't always the order of arrival, since pushing out moves an event up.
+pub data Entry<T: Owned> { place: Int, payload: T, count: Int }
 
 // `count` is how many posts the event stands for: 1, plus 1 for each that was merged into it.
 pub data Event<T: Owned> { kind: Kind, payload: T, count: Int = 1 }
@@ -32,14 +32,15 @@ pub LimitRefusal is Shown {
 }
 
 // Each kind has its own queue, so a pile of masked events costs the other kinds nothing.
+// `occupied` has the kinds with any event, and `next_place` is the place at the back of the line.
 pub type Backlog<T: Owned> {
   queues: List<Deque<Entry<T>>>,
   limits: List<Limit?>,
   occupied: Mask,
-  pub readonly arrivals: Int,
+  pub readonly next_place: Int,
 } where queues.size == kind_count and limits.size == kind_count
   claim every kind: Kind { @occupied.has(kind) == (@queues[kind].size > 0) }
-  claim every kind: Kind { is_in_order(@queues[kind].items(), @arrivals) }
+  claim every kind: Kind { is_in_order(@queues[kind].items(), @next_place) }
   claim every kind: Kind {
     every other: Kind {
       other == kind or have_no_tie(@queues[kind].items(), @queues[other].items())
@@ -50,15 +51,15 @@ pub type Backlog<T: Owned> {
     if @limits[kind] is some(limit) { limit.size >= 1 and @queues[kind].size <= limit.size }
   }
 
-spec fn is_in_order<T: Owned>(entries: [Entry<T>], arrivals: Int) -> Bool {
+spec fn is_in_order<T: Owned>(entries: [Entry<T>], next_place: Int) -> Bool {
   every i in 0..entries.size {
-    entries[i].arrival < arrivals and every j in 0..i { entries[j].arrival < entries[i].arrival }
+    entries[i].place < next_place and every j in 0..i { entries[j].place < entries[i].place }
   }
 }
 
 spec fn have_no_tie<T: Owned>(ours: [Entry<T>], theirs: [Entry<T>]) -> Bool {
   every i in 0..ours.size {
-    every j in 0..theirs.size { ours[i].arrival != theirs[j].arrival }
+    every j in 0..theirs.size { ours[i].place != theirs[j].place }
   }
 }
 
@@ -70,14 +71,14 @@ pub fn Backlog.new() -> Backlog<T> {
     result.waiting(kind).size == 0 and result.limit(kind) is none
   }
 
-  claim result.arrivals == 0
+  claim result.next_place == 0
 
   queues = List.filled_by(kind_count, _ => Deque<Entry<T>>())
   limits: List<Limit?> = List.filled(kind_count, none)
-  Backlog { queues, limits, occupied: Mask.empty(), arrivals: 0 }
+  Backlog { queues, limits, occupied: Mask.empty(), next_place: 0 }
 }
 
-pub fn Backlog.count(self, kind: Kind) -> Size {
+pub fn Backlog.pending(self, kind: Kind) -> Size {
   claim result == @waiting(kind).size
 
   @queues[kind].size
@@ -87,14 +88,14 @@ pub fn Backlog.limit(self, kind: Kind) -> Limit? { @limits[kind] }
 
 pub fn Backlog.set_limit(edit self, kind: Kind, limit: Limit) fails LimitRefusal {
   if limit.size < 1 { fail :under_one }
-  if limit.size < @count(kind) { fail :under_pending }
+  if limit.size < @pending(kind) { fail :under_pending }
   @limits[kind] = limit
 }
 
 pub fn Backlog.remove_limit(edit self, kind: Kind) { @limits[kind] = none }
 
 pub fn Backlog.post(edit self, kind: Kind, take payload: T) -> PostOutcome<T> {
-  if @limit(kind) is some(limit) and @count(kind) >= limit.size {
+  if @limit(kind) is some(limit) and @pending(kind) >= limit.size {
     match limit.when_full {
       :refuse => :refused(payload)
       :push_out => :pushed_out(@push_out(kind, payload))
@@ -107,46 +108,46 @@ pub fn Backlog.post(edit self, kind: Kind, take payload: T) -> PostOutcome<T> {
 }
 
 fn Backlog.push(edit self, kind: Kind, take payload: T) {
-  proved require if @limit(kind) is some(limit) { @count(kind) < limit.size }
+  proved require if @limit(kind) is some(limit) { @pending(kind) < limit.size }
 
-  spec entry = Entry { arrival: old @arrivals, payload: old payload, count: 1 }
+  spec entry = Entry { place: old @next_place, payload: old payload, count: 1 }
 
-  claim @arrivals == old @arrivals + 1 and @limits == old @limits
+  claim @next_place == old @next_place + 1 and @limits == old @limits
   claim identical(@waiting(kind), (old self).waiting(kind) + [entry])
   claim every other: Kind {
     other == kind or identical(@waiting(other), (old self).waiting(other))
   }
 
-  @queues[kind].push_back(Entry { arrival: @arrivals, payload, count: 1 })
+  @queues[kind].push_back(Entry { place: @next_place, payload, count: 1 })
   @occupied = @occupied.including(kind)
-  @arrivals = counter.next(@arrivals)
+  @next_place = counter.next(@next_place)
 }
 
 // Adds an event to a full kind, and returns its oldest. The oldest that remains takes over that
-// one's place, so the kind keeps its turn however often it's posted to.
+// one's place, so the kind doesn't lose it however often it's posted to.
 fn Backlog.push_out(edit self, kind: Kind, take payload: T) -> Event<T> {
-  proved require @count(kind) > 0
+  proved require @pending(kind) > 0
 
   spec before = (old self).waiting(kind)
-  spec remaining = before[1..] + [Entry { arrival: old @arrivals, payload: old payload, count: 1 }]
+  spec remaining = before[1..] + [Entry { place: old @next_place, payload: old payload, count: 1 }]
 
-  claim @arrivals == old @arrivals + 1 and @limits == old @limits
+  claim @next_place == old @next_place + 1 and @limits == old @limits
   claim identical(result, Event { kind, payload: before[0].payload, count: before[0].count })
   claim identical(
     @waiting(kind),
-    [Entry { ..remaining[0], arrival: before[0].arrival }] + remaining[1..],
+    [Entry { ..remaining[0], place: before[0].place }] + remaining[1..],
   )
   claim every other: Kind {
     other == kind or identical(@waiting(other), (old self).waiting(other))
   }
 
-  place = @first_arrival(kind)
+  place = @first_place(kind)
 
   // This comes before the push, so that the queue never needs room for more than its limit.
   oldest = @pop_kind(kind)
   @push(kind, payload)
   edit first = @queues[kind].first() else panic("an event was just added")
-  first.arrival = place
+  first.place = place
   oldest
 }
 
@@ -159,7 +160,7 @@ fn Backlog.merge(edit self, kind: Kind, take payload: T) -> T {
 
 // Removes and returns the first event in line whose kind isn't in `skipped`.
 pub fn Backlog.pop(edit self, skipped: Mask) -> Event<T>? {
-  claim @arrivals == old @arrivals and @limits == old @limits
+  claim @next_place == old @next_place and @limits == old @limits
   claim if result is some(event) {
     not skipped.has(event.kind) and @is_after_popping(old self, event)
   } else {
@@ -169,11 +170,11 @@ pub fn Backlog.pop(edit self, skipped: Mask) -> Event<T>? {
   claim every kind: Kind {
     if not skipped.has(kind) and (old self).waiting(kind).size > 0 {
       result is some(event)
-        and (old self).waiting(event.kind)[0].arrival <= (old self).waiting(kind)[0].arrival
+        and (old self).waiting(event.kind)[0].place <= (old self).waiting(kind)[0].place
     }
   }
 
-  @pop_kind(try @oldest_kind(@occupied.difference(skipped)))
+  @pop_kind(try @first_in_line(@occupied.difference(skipped)))
 }
 
 // Removes and returns the oldest event of a kind that has one.
@@ -196,21 +197,21 @@ pub spec fn Backlog.is_after_popping(self, before: Backlog<T>, event: Event<T>) 
 }
 
 // Returns the candidate whose first event has the earliest place.
-fn Backlog.oldest_kind(self, candidates: Mask) -> Kind? {
+fn Backlog.first_in_line(self, candidates: Mask) -> Kind? {
   proved require every kind: Kind {
     if candidates.has(kind) { @occupied.has(kind) }
   }
 
   claim terminates
-  claim if result is some(oldest) { candidates.has(oldest) }
+  claim if result is some(earliest) { candidates.has(earliest) }
   claim every kind: Kind {
     if candidates.has(kind) {
-      result is some(oldest) and @waiting(oldest)[0].arrival <= @waiting(kind)[0].arrival
+      result is some(earliest) and @waiting(earliest)[0].place <= @waiting(kind)[0].place
     }
   }
 
-  var oldest = try candidates.first()
-  var rest = candidates.excluding(oldest)
+  var earliest = try candidates.first()
+  var rest = candidates.excluding(earliest)
 
   // This isn't a `while`, because a user's release has to see that it ends without Mask's claims.
   for round in 0..kind_count {
@@ -218,20 +219,20 @@ fn Backlog.oldest_kind(self, candidates: Mask) -> Kind? {
       if rest.has(kind) {
         candidates.has(kind) and kind >= round
       } else {
-        not candidates.has(kind) or @waiting(oldest)[0].arrival <= @waiting(kind)[0].arrival
+        not candidates.has(kind) or @waiting(earliest)[0].place <= @waiting(kind)[0].place
       }
     }
 
     next = rest.first() else break
-    if @first_arrival(next) < @first_arrival(oldest) { oldest = next }
+    if @first_place(next) < @first_place(earliest) { earliest = next }
     rest = rest.excluding(next)
   }
 
-  oldest
+  earliest
 }
 
 // The panic is written out because a user's release doesn't take this package's claims as given,
 // and would refuse a plain `[0]`. `post` and `next` are proved never to reach it.
-fn Backlog.first_arrival(self, kind: Kind) -> Int {
-  @queues[kind].first()?.arrival else panic("an occupied kind has an event")
+fn Backlog.first_place(self, kind: Kind) -> Int {
+  @queues[kind].first()?.place else panic("an occupied kind has an event")
 }

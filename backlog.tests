@@ -22,6 +22,6 @@ test "skipped kinds stay in order, and don't hold up the others" {
   backlog.push(63, "d")
   expect backlog.drain(Mask.all()) == []
   expect backlog.drain(Mask.of([0, 63])) == ["b"]
-  expect backlog.count(0) == 1 and backlog.count(1) == 0 and backlog.count(63) == 2
+  expect backlog.pending(0) == 1 and backlog.pending(1) == 0 and backlog.pending(63) == 2
   expect backlog.drain(Mask.empty()) == ["a", "c", "d"]
 }

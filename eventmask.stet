@@ -68,7 +68,7 @@ pub fn EventLoop.pending(self, kind: Kind) -> Size {
   claim never panics
   claim result == @waiting(kind).size
 
-  @backlog.count(kind)
+  @backlog.pending(kind)
 }
 
 // Returns a kind's limit, or none if it has no limit.
@@ -148,7 +148,7 @@ pub fn EventLoop.post(edit self, kind: Kind, take payload: T) -> PostOutcome<T> 
       and event.kind == kind
       and identical(event.payload, before[0].payload)
       and event.count == before[0].count
-      and @waiting(kind)[0].arrival == before[0].arrival
+      and @waiting(kind)[0].place == before[0].place
   }
 
   // The event that takes over that place keeps its own payload and count, and no other one moves.
@@ -167,7 +167,7 @@ pub fn EventLoop.post(edit self, kind: Kind, take payload: T) -> PostOutcome<T> 
   // The new event waits behind every other, unless it's the one that takes over a place.
   claim if result is :added or (result is :pushed_out(_) and before.size > 1) {
     @waiting(kind).last() is some(added) and every other: Kind {
-      every entry in (old self).waiting(other) { entry.arrival < added.arrival }
+      every entry in (old self).waiting(other) { entry.place < added.place }
     }
   }
 
@@ -178,7 +178,7 @@ pub fn EventLoop.post(edit self, kind: Kind, take payload: T) -> PostOutcome<T> 
       and identical(returned, newest.payload)
       and identical(merged.payload, old payload)
       and merged.count == newest.count + 1
-      and merged.arrival == newest.arrival
+      and merged.place == newest.place
       and identical(@waiting(kind)[..before.size - 1], before[..before.size - 1])
   }
 
@@ -206,9 +206,8 @@ pub fn EventLoop.next(edit self) -> Event<T>? {
 
   claim if result is some(event) {
     every kind: Kind {
-      @current_mask().has(kind) or every entry in @waiting(kind) {
-        (old self).waiting(event.kind)[0].arrival <= entry.arrival
-      }
+      @current_mask().has(kind)
+        or every entry in @waiting(kind) { (old self).waiting(event.kind)[0].place <= entry.place }
     }
   }
 
@@ -338,7 +337,7 @@ pub spec fn EventLoop.is_next(self, kind: Kind) -> Bool {
     other == kind
       or @current_mask().has(other)
       or @waiting(other).size == 0
-      or @waiting(kind)[0].arrival < @waiting(other)[0].arrival
+      or @waiting(kind)[0].place < @waiting(other)[0].place
   }
 }
 

@@ -10,12 +10,13 @@ pub type Holders { pub readonly held: Mask, repeated: Mask, extra: [Int; kind_co
     if @repeated.has(kind) { @held.has(kind) and @extra[kind] > 0 } else { @extra[kind] == 0 }
   }
 
-pub spec fn Holders.count(self, kind: Kind) -> Int {
+// How many open sections asked for a kind.
+pub spec fn Holders.holding(self, kind: Kind) -> Int {
   if @held.has(kind) { 1 + @extra[kind] } else { 0 }
 }
 
 pub fn Holders.new() -> Holders {
-  claim every kind: Kind { result.count(kind) == 0 }
+  claim every kind: Kind { result.holding(kind) == 0 }
 
   Holders { held: Mask.empty(), repeated: Mask.empty(), extra: [0; kind_count] }
 }
@@ -23,7 +24,7 @@ pub fn Holders.new() -> Holders {
 // Gives each of the kinds one more holder.
 pub fn Holders.add(edit self, kinds: Mask) {
   claim every kind: Kind {
-    @count(kind) == (old self).count(kind) + if kinds.has(kind) { 1 } else { 0 }
+    @holding(kind) == (old self).holding(kind) + if kinds.has(kind) { 1 } else { 0 }
   }
 
   first_held = kinds.difference(@held)
@@ -50,11 +51,11 @@ pub fn Holders.add(edit self, kinds: Mask) {
 // Takes one holder from each of the kinds.
 pub fn Holders.remove(edit self, kinds: Mask) {
   proved require every kind: Kind {
-    if kinds.has(kind) { @count(kind) > 0 }
+    if kinds.has(kind) { @holding(kind) > 0 }
   }
 
   claim every kind: Kind {
-    @count(kind) == (old self).count(kind) - if kinds.has(kind) { 1 } else { 0 }
+    @holding(kind) == (old self).holding(kind) - if kinds.has(kind) { 1 } else { 0 }
   }
 
   last_held = kinds.difference(@repeated)

@@ -1,6 +1,6 @@
 // What holds over any run of calls. This file is only here for its proofs: users can't import it.
 
-part proofs/one_call, proofs/turns
+part proofs/one_call, proofs/places
 
 import ./eventmask { Event, EventLoop, Kind, Mask, PostOutcome, Section, Token, WhenFull, discard }
 import ./mask { kind_count }
@@ -35,7 +35,7 @@ fn take_step(edit events: EventLoop<Int>, edit tokens: List<Token>, step: Step) 
     explains_places(result, kind, places(old events, kind), places(events, kind))
   }
 
-  claim every kind: Kind { respects_turn(result, kind, old events, events) }
+  claim every kind: Kind { respects_place(result, kind, old events, events) }
   claim every kind: Kind { result.posted_of(kind) == posted_by(step, kind) }
 
   match step {
@@ -220,19 +220,20 @@ pub fn wait_for_kind(
 
   claim result < pending_under(old events, kind_count)
 
-  spec turn = places(events, watched)[0]
-  proof fewer_ahead_than_pending(events, watched, turn, kind_count)
+  spec place = places(events, watched)[0]
+  proof fewer_ahead_than_pending(events, watched, place, kind_count)
   var misses = 0
   for step in steps {
-    // The kind's turn never moves, even if the event that had it is pushed out.
-    invariant places(events, watched).first() == turn
-    invariant misses + ahead_under(events, turn, kind_count) < pending_under(old events, kind_count)
+    // The kind's first place never moves, even if the event that had it is pushed out.
+    invariant places(events, watched).first() == place
+    invariant misses + ahead_under(events, place, kind_count)
+      < pending_under(old events, kind_count)
 
     if events.current_mask().has(watched) { break }
     spec before = events
     answer = take_step(edit events, edit tokens, step)
     if answer.delivered_of(watched) is not none { break }
-    proof gets_closer(answer, watched, turn, before, events, kind_count)
+    proof gets_closer(answer, watched, place, before, events, kind_count)
     if step is :next { misses += 1 }
   }
 

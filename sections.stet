@@ -4,17 +4,17 @@ import ./counter
 import ./holders { Holders }
 import ./mask { Kind, Mask }
 
-// `loop_id` and `number` tell a section from every other, and `place` is where it's kept while it's
+// `loop_id` and `number` tell a section from every other, and `slot` is where it's kept while it's
 // open. `kinds` is what it asked to mask, and `earlier` is the mask from just before it did.
 pub type Section {
   pub readonly loop_id: Int,
   number: Int,
-  place: Size,
+  slot: Size,
   pub readonly kinds: Mask,
   pub readonly earlier: Mask,
 }
 
-// `outer` and `inner` are the places of the section's neighbors.
+// `outer` and `inner` are the slots of the section's neighbors.
 type Link { section: Section, outer: Size?, inner: Size? }
 
 // A doubly linked list. `in_order` has its sections, outermost first.
@@ -35,31 +35,31 @@ pub type Sections {
   }
 
   // The links hold those sections, in that order, and no others.
-  claim @innermost == place_at(@in_order, @in_order.size - 1)
+  claim @innermost == slot_at(@in_order, @in_order.size - 1)
   claim every i, section in @in_order {
-    section.place < @links.size
-      and @links[section.place] is some(link)
+    section.slot < @links.size
+      and @links[section.slot] is some(link)
       and link.section == section
-      and link.outer == place_at(@in_order, i - 1)
-      and link.inner == place_at(@in_order, i + 1)
+      and link.outer == slot_at(@in_order, i - 1)
+      and link.inner == slot_at(@in_order, i + 1)
   }
 
-  claim every place, slot in @links {
-    if slot is some(link) { link.section.place == place and @in_order.has(link.section) }
+  claim every slot, kept in @links {
+    if kept is some(link) { link.section.slot == slot and @in_order.has(link.section) }
   }
 
-  claim every i, place in @vacant {
-    place < @links.size and @links[place] is none and every j in 0..i { @vacant[j] != place }
+  claim every i, slot in @vacant {
+    slot < @links.size and @links[slot] is none and every j in 0..i { @vacant[j] != slot }
   }
 
-  // Every place is in use or ready for reuse, so sections that have ended don't pile up.
+  // Every slot is in use or ready for reuse, so sections that have ended don't pile up.
   claim @links.size == @in_order.size + @vacant.size
 
   claim every kind: Kind {
-    @holders.count(kind) == @in_order.count(section => section.kinds.has(kind))
+    @holders.holding(kind) == @in_order.count(section => section.kinds.has(kind))
   }
 
-spec fn place_at(sections: [Section], i: Int) -> Size? { sections.get(i)?.place }
+spec fn slot_at(sections: [Section], i: Int) -> Size? { sections.get(i)?.slot }
 
 pub fn Sections.new(loop_id: Int) -> Sections {
   claim result.loop_id == loop_id and result.in_order.is_empty() and result.issued == 0
@@ -78,13 +78,13 @@ pub fn Sections.new(loop_id: Int) -> Sections {
 pub fn Sections.has(self, section: Section) -> Bool {
   claim result == @in_order.has(section)
 
-  @links.get(section.place) is some(some(link)) and link.section == section
+  @links.get(section.slot) is some(some(link)) and link.section == section
 }
 
 pub fn Sections.is_innermost(self, section: Section) -> Bool {
   claim result == (@in_order.last() == section)
 
-  @innermost == section.place and @has(section)
+  @innermost == section.slot and @has(section)
 }
 
 // Returns the kinds that some open section asked for.
@@ -104,12 +104,12 @@ pub inline fn Sections.add(edit self, kinds: Mask, earlier: Mask) -> Section {
 
   number = @issued
   @issued = counter.next(number)
-  place = @vacant.pop() else @links.size
-  section = Section { loop_id: @loop_id, number, place, kinds, earlier }
+  slot = @vacant.pop() else @links.size
+  section = Section { loop_id: @loop_id, number, slot, kinds, earlier }
   link = Link { section, outer: @innermost, inner: none }
-  if place < @links.size { @links[place] = link } else { @links.push(link) }
-  if @innermost is some(outer) { link_at(edit @links, outer).inner = place }
-  @innermost = place
+  if slot < @links.size { @links[slot] = link } else { @links.push(link) }
+  if @innermost is some(outer) { link_at(edit @links, outer).inner = slot }
+  @innermost = slot
   @holders.add(kinds)
   @in_order = proof_only(@in_order + [section])
   section
@@ -122,18 +122,18 @@ pub inline fn Sections.remove(edit self, section: Section) {
   claim @issued == old @issued
 
   spec at = @in_order.find(section) else 0
-  Link { outer, inner, .. } = link_at(@links, section.place)
-  if outer is some(place) { link_at(edit @links, place).inner = inner }
-  if inner is some(place) { link_at(edit @links, place).outer = outer } else { @innermost = outer }
-  @links[section.place] = none
-  @vacant.push(section.place)
+  Link { outer, inner, .. } = link_at(@links, section.slot)
+  if outer is some(slot) { link_at(edit @links, slot).inner = inner }
+  if inner is some(slot) { link_at(edit @links, slot).outer = outer } else { @innermost = outer }
+  @links[section.slot] = none
+  @vacant.push(section.slot)
   @holders.remove(section.kinds)
   @in_order = proof_only(@in_order[..at] + @in_order[at + 1..])
 }
 
 // The panic is written out because a user's release doesn't take this package's claims as given.
 // The loop's calls are proved never to reach it.
-fn link_at(links: [Link?], place: Size) -> edit Link {
-  if place < links.size and edit links[place] is some(link) { return link }
+fn link_at(links: [Link?], slot: Size) -> edit Link {
+  if slot < links.size and edit links[slot] is some(link) { return link }
   panic("an open section has a link")
 }

@@ -78,7 +78,7 @@ test "the event that moves up keeps its own payload and count" {
   expect drain(edit events) == ["key", "r4"]
 }
 
-test "two kinds that push out each keep their turn, until it's taken" {
+test "two kinds that push out each keep their place, until they're delivered" {
   var events = EventLoop<Text>.new()
   events.set_limit(reading, 1, :push_out)
   events.set_limit(63, 1, :push_out)

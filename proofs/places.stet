@@ -1,10 +1,10 @@
-// Why a kind that's waiting gets its turn: no call puts more events ahead of it, and each delivery
+// Why a kind that's waiting is delivered: no call puts more events ahead of it, and each delivery
 // of another kind takes one away.
 
 part of proved
 
 spec fn places(events: EventLoop<Int>, kind: Kind) -> [Int] {
-  events.waiting(kind).map(entry => entry.arrival)
+  events.waiting(kind).map(entry => entry.place)
 }
 
 // Whether an answer accounts for what became of the places of one kind's pending events.
@@ -19,62 +19,61 @@ spec fn explains_places(answer: Answer, watched: Kind, before: [Int], after: [In
   }
 }
 
-// Whether a call that began with `before` left a waiting kind its turn. A new place is behind that
+// Whether a call that began with `before` left a waiting kind its place. A new place is behind that
 // kind, and unless the kind is masked, a delivery is of that kind or from ahead of it.
-spec fn respects_turn(
+spec fn respects_place(
   answer: Answer,
   watched: Kind,
   before: EventLoop<Int>,
   after: EventLoop<Int>,
 ) -> Bool {
-  turn = places(before, watched).first() else return true
+  place = places(before, watched).first() else return true
   match answer {
     :posted(kind, _, outcome)
       if outcome is :added or (outcome is :pushed_out(_) and places(before, kind).size > 1) =>
-        places(after, kind).last() is some(newest) and turn < newest
+        places(after, kind).last() is some(newest) and place < newest
     :delivered(event) if event.kind != watched and not before.current_mask().has(watched) =>
-      places(before, event.kind).first() is some(first) and first < turn
+      places(before, event.kind).first() is some(first) and first < place
     else => true
   }
 }
 
-spec fn count_ahead(queue: [Int], turn: Int) -> Int { queue.count(place => place < turn) }
+spec fn ahead_in(queue: [Int], place: Int) -> Int { queue.count(other => other < place) }
 
-// How many events of the kinds under `end` have a place before `turn`.
-spec fn ahead_under(events: EventLoop<Int>, turn: Int, end: Int) -> Int {
+// How many events of the kinds under `end` are ahead of `place`.
+spec fn ahead_under(events: EventLoop<Int>, place: Int, end: Int) -> Int {
   claim result >= 0
 
   if not 0 < end <= kind_count { return 0 }
-  ahead_under(events, turn, end - 1) + count_ahead(places(events, end - 1), turn)
+  ahead_under(events, place, end - 1) + ahead_in(places(events, end - 1), place)
 }
 
 // A kind's first event is pending, and isn't ahead of itself.
-proof fn fewer_ahead_than_pending(events: EventLoop<Int>, watched: Kind, turn: Int, end: Int) {
-  require places(events, watched).first() == turn, 0 <= end <= kind_count
-  claim ahead_under(events, turn, end) + (if watched < end { 1 } else { 0 })
+proof fn fewer_ahead_than_pending(events: EventLoop<Int>, watched: Kind, place: Int, end: Int) {
+  require places(events, watched).first() == place, 0 <= end <= kind_count
+  claim ahead_under(events, place, end) + (if watched < end { 1 } else { 0 })
     <= pending_under(events, end)
 
-  if end > 0 { fewer_ahead_than_pending(events, watched, turn, end - 1) }
+  if end > 0 { fewer_ahead_than_pending(events, watched, place, end - 1) }
 }
 
-// What one call does to the number of one kind's events that are ahead of `turn`.
-proof fn none_gets_ahead(answer: Answer, kind: Kind, before: [Int], after: [Int], turn: Int) {
+// What one call does to the number of one kind's events that are ahead of `place`.
+proof fn none_gets_ahead(answer: Answer, kind: Kind, before: [Int], after: [Int], place: Int) {
   require explains_places(answer, kind, before, after)
   require if answer.delivered_of(kind) is not none {
-    before[0] < turn
+    before[0] < place
   } else {
-    after == before or after[after.size - 1] > turn
+    after == before or after[after.size - 1] > place
   }
 
-  claim count_ahead(after, turn) + listed(answer.delivered_of(kind)).size
-    <= count_ahead(before, turn)
+  claim ahead_in(after, place) + listed(answer.delivered_of(kind)).size <= ahead_in(before, place)
 }
 
 // The same for all the kinds under `end`, after a call that didn't deliver the watched kind.
 proof fn gets_closer(
   answer: Answer,
   watched: Kind,
-  turn: Int,
+  place: Int,
   before: EventLoop<Int>,
   after: EventLoop<Int>,
   end: Int,
@@ -83,16 +82,16 @@ proof fn gets_closer(
     explains_places(answer, kind, places(before, kind), places(after, kind))
   }
 
-  require respects_turn(answer, watched, before, after), places(before, watched).first() == turn
+  require respects_place(answer, watched, before, after), places(before, watched).first() == place
   require not before.current_mask().has(watched), answer.delivered_of(watched) is none
   require 0 <= end <= kind_count
 
   spec taken = if answer is :delivered(event) and event.kind < end { 1 } else { 0 }
 
-  claim ahead_under(after, turn, end) + taken <= ahead_under(before, turn, end)
+  claim ahead_under(after, place, end) + taken <= ahead_under(before, place, end)
 
   if end > 0 {
-    gets_closer(answer, watched, turn, before, after, end - 1)
-    none_gets_ahead(answer, end - 1, places(before, end - 1), places(after, end - 1), turn)
+    gets_closer(answer, watched, place, before, after, end - 1)
+    none_gets_ahead(answer, end - 1, places(before, end - 1), places(after, end - 1), place)
   }
 }
