@@ -1,9 +1,7 @@
 // Kinds that aren't masked keep flowing, however busy the loop is.
 
-import eventmask { EventLoop, Kind, Mask, WhenFull, discard }
-
-const reading: Kind = 0
-const incoming: Kind = 2
+import eventmask { EventLoop, Mask, WhenFull, discard }
+import ./helpers { incoming, reading }
 
 test "readings that push each other out still arrive while data keeps coming" {
   (reading_limit, data_limit, period, total) = each((1, 10, 11, 10_000), (10, 20, 12, 9_165))

@@ -1,31 +1,7 @@
 // Limits on a kind's pending events, as a user sees them.
 
-import eventmask { Event, EventLoop, Kind, Limit, LimitRefusal, Mask, Token }
-
-const timer: Kind = 0
-const reading: Kind = 0
-const input: Kind = 1
-const incoming: Kind = 2
-
-// Posts events that have to be added.
-fn add(edit events: EventLoop<Text>, kind: Kind, payloads: [Str]) {
-  for payload in payloads { expect events.post(kind, payload) == :added }
-}
-
-// Takes the events that are ready, which each have to stand for one post.
-fn drain(edit events: EventLoop<Text>) -> List<Text> {
-  var payloads = List<Text>()
-  while events.next() is some(event) {
-    expect event.count == 1
-    payloads.push(take event.payload)
-  }
-
-  payloads
-}
-
-fn finish(edit events: EventLoop<Text>, take token: Token) {
-  :restored = events.restore(token) else panic("the restore was refused")
-}
+import eventmask { Event, EventLoop, Kind, Limit, LimitRefusal, Mask }
+import ./helpers { Connection, add, drain, finish, incoming, input, reading, signal }
 
 test "a full kind refuses a post until an event is taken" {
   var events = EventLoop<Text>.new()
@@ -81,15 +57,15 @@ test "the event that moves up keeps its own payload and count" {
 test "two kinds that push out each keep their place, until they're delivered" {
   var events = EventLoop<Text>.new()
   events.set_limit(reading, 1, :push_out)
-  events.set_limit(63, 1, :push_out)
-  add(edit events, 63, ["x1"])
+  events.set_limit(signal, 1, :push_out)
+  add(edit events, signal, ["s1"])
   add(edit events, reading, ["r1"])
   expect events.post(reading, "r2") == :pushed_out(Event { kind: reading, payload: "r1" })
-  expect events.post(63, "x2") == :pushed_out(Event { kind: 63, payload: "x1" })
-  expect events.next() == Event { kind: 63, payload: "x2" }
-  add(edit events, 63, ["x3"])
+  expect events.post(signal, "s2") == :pushed_out(Event { kind: signal, payload: "s1" })
+  expect events.next() == Event { kind: signal, payload: "s2" }
+  add(edit events, signal, ["s3"])
   expect events.post(reading, "r3") == :pushed_out(Event { kind: reading, payload: "r2" })
-  expect drain(edit events) == ["r3", "x3"]
+  expect drain(edit events) == ["r3", "s3"]
 }
 
 test "a post pushes out the oldest event of its own kind, and not the oldest of all" {
@@ -103,20 +79,20 @@ test "a post pushes out the oldest event of its own kind, and not the oldest of 
 
 test "a merged event keeps its place, and counts its posts" {
   var events = EventLoop<Text>.new()
-  events.set_limit(timer, 1, :merge)
-  token = events.mask(Mask.of([timer]))
-  add(edit events, timer, ["t1"])
+  events.set_limit(reading, 1, :merge)
+  token = events.mask(Mask.of([reading]))
+  add(edit events, reading, ["r1"])
   add(edit events, input, ["key"])
-  expect events.post(timer, "t2") == :merged("t1")
-  expect events.post(timer, "t3") == :merged("t2")
-  expect events.pending(timer) == 1
+  expect events.post(reading, "r2") == :merged("r1")
+  expect events.post(reading, "r3") == :merged("r2")
+  expect events.pending(reading) == 1
 
   finish(edit events, token)
-  expect events.next() == Event { kind: timer, payload: "t3", count: 3 }
+  expect events.next() == Event { kind: reading, payload: "r3", count: 3 }
   expect events.next() == Event { kind: input, payload: "key", count: 1 }
   expect events.next() is none
-  add(edit events, timer, ["t4"])
-  expect events.next() == Event { kind: timer, payload: "t4", count: 1 }
+  add(edit events, reading, ["r4"])
+  expect events.next() == Event { kind: reading, payload: "r4", count: 1 }
 }
 
 test "a post merges into the newest event, which keeps its count when it's pushed out" {
@@ -136,13 +112,13 @@ test "a post merges into the newest event, which keeps its count when it's pushe
 
 test "an event keeps its count when its limit is removed" {
   var events = EventLoop<Text>.new()
-  events.set_limit(timer, 1, :merge)
-  add(edit events, timer, ["t1"])
-  expect events.post(timer, "t2") == :merged("t1")
-  for _ in 0..2 { events.remove_limit(timer) }
-  add(edit events, timer, ["t3"])
-  expect events.next() == Event { kind: timer, payload: "t2", count: 2 }
-  expect drain(edit events) == ["t3"]
+  events.set_limit(reading, 1, :merge)
+  add(edit events, reading, ["r1"])
+  expect events.post(reading, "r2") == :merged("r1")
+  for _ in 0..2 { events.remove_limit(reading) }
+  add(edit events, reading, ["r3"])
+  expect events.next() == Event { kind: reading, payload: "r2", count: 2 }
+  expect drain(edit events) == ["r3"]
 }
 
 test "a limit that's refused says why, and changes nothing" {
@@ -187,13 +163,11 @@ test "a limit outlasts the section that set it, and belongs to one loop" {
 
 test "the largest limit reserves no memory" {
   var events = EventLoop<Text>.new()
-  events.set_limit(timer, Int.max_value(), :refuse)
-  expect events.limit(timer) == Limit { size: Int.max_value(), when_full: :refuse }
-  add(edit events, timer, ["t1", "t2"])
-  expect drain(edit events) == ["t1", "t2"]
+  events.set_limit(reading, Int.max_value(), :refuse)
+  expect events.limit(reading) == Limit { size: Int.max_value(), when_full: :refuse }
+  add(edit events, reading, ["r1", "r2"])
+  expect drain(edit events) == ["r1", "r2"]
 }
-
-unique type Connection { id: Int }
 
 test "each way hands back a payload that can't be copied" {
   var events = EventLoop<Connection>.new()

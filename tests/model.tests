@@ -6,10 +6,10 @@ import eventmask {
 
 // With only four kinds, steps often name the same one.
 table Source | kind: Kind {
-  timer      | 0
-  child_exit | 1
-  signal     | 32
-  input      | 63
+  lowest     | 0
+  second     | 1
+  middle     | 32
+  highest    | 63
 }
 
 // Small limits often fill up, and are often refused.

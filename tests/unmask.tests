@@ -1,37 +1,16 @@
 // Unmasking kinds after an abandon, as a user sees it.
 
-import eventmask { Event, EventLoop, Kind, Limit, Mask, Token, discard }
+import eventmask { Event, EventLoop, Limit, Mask, discard }
+import ./helpers { add, drain, finish, give_up, incoming, input, reading }
 
-const timer: Kind = 0
-const input: Kind = 1
-const incoming: Kind = 2
-
-fn add(edit events: EventLoop<Text>, kind: Kind, payload: Str) {
-  expect events.post(kind, payload) == :added
-}
-
-fn drain(edit events: EventLoop<Text>) -> List<Text> {
-  var payloads = List<Text>()
-  while events.next() is some(event) { payloads.push(take event.payload) }
-  payloads
-}
-
-fn finish(edit events: EventLoop<Text>, take token: Token) {
-  :restored = events.restore(token) else panic("the restore was refused")
-}
-
-fn give_up(edit events: EventLoop<Text>, take token: Token) {
-  :abandoned = events.abandon(token) else panic("the token is ours")
-}
-
-// Returns a loop on which "t1", "a" and "t2" wait behind an abandoned section.
+// Returns a loop on which "r1", "a" and "r2" wait behind an abandoned section.
 fn after_an_abandon() -> EventLoop<Text> {
   var events = EventLoop<Text>.new()
-  token = events.mask(Mask.of([timer, incoming]))
-  add(edit events, timer, "t1")
-  add(edit events, incoming, "a")
-  add(edit events, input, "key")
-  add(edit events, timer, "t2")
+  token = events.mask(Mask.of([reading, incoming]))
+  add(edit events, reading, ["r1"])
+  add(edit events, incoming, ["a"])
+  add(edit events, input, ["key"])
+  add(edit events, reading, ["r2"])
   give_up(edit events, token)
   expect drain(edit events) == ["key"]
   events
@@ -39,16 +18,16 @@ fn after_an_abandon() -> EventLoop<Text> {
 
 test "unmasking an abandoned section's kinds releases their events, oldest first" {
   var events = after_an_abandon()
-  expect events.unmask(Mask.of([timer, incoming])).kinds() == [0, 2]
+  expect events.unmask(Mask.of([reading, incoming])).kinds() == [0, 2]
   expect events.current_mask().kinds() == []
-  expect drain(edit events) == ["t1", "a", "t2"]
+  expect drain(edit events) == ["r1", "a", "r2"]
 }
 
 test "only the kinds that are named and masked are unmasked" {
   var events = after_an_abandon()
   expect events.unmask(Mask.of([input, incoming])).kinds() == [2]
   expect events.current_mask().kinds() == [0]
-  expect drain(edit events) == ["a"] and events.pending(timer) == 2
+  expect drain(edit events) == ["a"] and events.pending(reading) == 2
   for kinds in [Mask.of([incoming]), Mask.empty()] {
     expect events.unmask(kinds).kinds() == []
     expect events.current_mask().kinds() == [0]
@@ -57,15 +36,15 @@ test "only the kinds that are named and masked are unmasked" {
 
 test "an abandoned inner section's kind can be unmasked while the outer one is open" {
   var events = EventLoop<Text>.new()
-  outer = events.mask(Mask.of([timer]))
+  outer = events.mask(Mask.of([reading]))
   inner = events.mask(Mask.of([incoming]))
-  add(edit events, timer, "t1")
-  add(edit events, incoming, "a")
+  add(edit events, reading, ["r1"])
+  add(edit events, incoming, ["a"])
   give_up(edit events, inner)
   expect events.unmask(Mask.of([incoming])).kinds() == [2]
   expect events.current_mask().kinds() == [0] and drain(edit events) == ["a"]
   finish(edit events, outer)
-  expect events.current_mask().kinds() == [] and drain(edit events) == ["t1"]
+  expect events.current_mask().kinds() == [] and drain(edit events) == ["r1"]
 }
 
 test "a later section can mask an unmasked kind again, and every kind can be named at once" {
@@ -82,21 +61,22 @@ test "a later section can mask an unmasked kind again, and every kind can be nam
 
 test "unmasking changes no limit and no count" {
   var events = EventLoop<Text>.new()
-  events.set_limit(timer, 1, :merge)
-  give_up(edit events, events.mask(Mask.of([timer])))
-  for payload in ["t1", "t2", "t3"] { _ = events.post(timer, payload) }
-  expect events.unmask(Mask.of([timer])).kinds() == [0]
-  expect events.pending(timer) == 1 and events.limit(timer) == Limit { size: 1, when_full: :merge }
-  expect events.post(timer, "t4") == :merged("t3")
-  expect events.next() == Event { kind: timer, payload: "t4", count: 4 }
+  events.set_limit(reading, 1, :merge)
+  give_up(edit events, events.mask(Mask.of([reading])))
+  for payload in ["r1", "r2", "r3"] { _ = events.post(reading, payload) }
+  expect events.unmask(Mask.of([reading])).kinds() == [0]
+  expect events.pending(reading) == 1
+    and events.limit(reading) == Limit { size: 1, when_full: :merge }
+  expect events.post(reading, "r4") == :merged("r3")
+  expect events.next() == Event { kind: reading, payload: "r4", count: 4 }
 }
 
 test "unmasking changes no other loop" {
   var first = EventLoop<Text>.new(), second = EventLoop<Text>.new()
   first_token = first.mask(Mask.of([incoming]))
   second_token = second.mask(Mask.of([incoming]))
-  add(edit first, incoming, "a")
-  add(edit second, incoming, "a")
+  add(edit first, incoming, ["a"])
+  add(edit second, incoming, ["a"])
   give_up(edit first, first_token)
   give_up(edit second, second_token)
   expect first.unmask(Mask.of([incoming])).kinds() == [2]
@@ -106,38 +86,38 @@ test "unmasking changes no other loop" {
 
 test "cleaning up after an inner section doesn't interrupt the outer one" {
   var events = EventLoop<Text>.new()
-  outer = events.mask(Mask.of([timer]))
-  give_up(edit events, events.mask(Mask.of([timer, incoming])))
-  add(edit events, timer, "t1")
-  add(edit events, incoming, "a")
+  outer = events.mask(Mask.of([reading]))
+  give_up(edit events, events.mask(Mask.of([reading, incoming])))
+  add(edit events, reading, ["r1"])
+  add(edit events, incoming, ["a"])
   expect events.unmask(Mask.all()).kinds() == [2]
   expect events.current_mask().kinds() == [0] and drain(edit events) == ["a"]
   finish(edit events, outer)
-  expect drain(edit events) == ["t1"]
+  expect drain(edit events) == ["r1"]
 }
 
 test "an open section keeps a kind that was already masked when it asked for it" {
   var events = EventLoop<Text>.new()
-  outer = events.mask(Mask.of([timer]))
-  inner = events.mask(Mask.of([timer]))
+  outer = events.mask(Mask.of([reading]))
+  inner = events.mask(Mask.of([reading]))
   give_up(edit events, outer)
-  expect events.unmask(Mask.of([timer])).kinds() == []
+  expect events.unmask(Mask.of([reading])).kinds() == []
   give_up(edit events, inner)
-  expect events.unmask(Mask.of([timer])).kinds() == [0]
+  expect events.unmask(Mask.of([reading])).kinds() == [0]
 }
 
 test "a discarded token's section is still open, so its kinds can't be unmasked" {
   var events = EventLoop<Text>.new()
-  discard(events.mask(Mask.of([timer])))
+  discard(events.mask(Mask.of([reading])))
   expect events.unmask(Mask.all()).kinds() == [] and events.current_mask().kinds() == [0]
 }
 
 test "a restore brings back the earlier mask, even a kind that was unmasked meanwhile" {
   var events = after_an_abandon()
   token = events.mask(Mask.of([input]))
-  expect events.unmask(Mask.of([timer])).kinds() == [0]
-  expect events.next()?.payload == "t1"
+  expect events.unmask(Mask.of([reading])).kinds() == [0]
+  expect events.next()?.payload == "r1"
   finish(edit events, token)
   expect events.current_mask().kinds() == [0, 2] and drain(edit events) == []
-  expect events.unmask(Mask.of([timer])).kinds() == [0] and drain(edit events) == ["t2"]
+  expect events.unmask(Mask.of([reading])).kinds() == [0] and drain(edit events) == ["r2"]
 }
