@@ -1,4 +1,4 @@
-// Limits on a kind's pending events, as a user sees them.
+// Limits on a kind's pending events, and what a post does when its kind is full.
 
 import eventmask { Event, EventLoop, Kind, Limit, LimitRefusal, Mask }
 import ./helpers { Connection, add, drain, finish, incoming, input, reading, signal }

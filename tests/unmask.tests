@@ -1,4 +1,4 @@
-// Unmasking kinds after an abandon, as a user sees it.
+// Unmasking kinds after an abandon.
 
 import eventmask { Event, EventLoop, Limit, Mask, discard }
 import ./helpers { add, drain, finish, give_up, incoming, input, reading }
