@@ -1,6 +1,6 @@
 // Which event is delivered next, and which ones wait.
 
-import eventmask { Event, EventLoop, Mask }
+import eventmask { Event, EventLoop, Kind, Mask }
 import ./helpers { Connection, add, drain, finish, reading, signal }
 
 test "an event that arrived before its kind was masked waits too" {
@@ -21,6 +21,21 @@ test "a new event doesn't overtake one that was just released" {
   add(edit events, reading, ["new"])
   add(edit events, signal, ["hangup"])
   expect drain(edit events) == ["held", "new", "hangup"]
+}
+
+test "all 64 kinds keep their order of arrival, while half of them are masked and afterward" {
+  var events = EventLoop<Text>.new(), even = List<Kind>(), odd = List<Kind>()
+  for kind in reverse 0..64 {
+    add(edit events, kind, ["{kind}"])
+    if kind % 2 == 0 { even.push(kind) } else { odd.push(kind) }
+  }
+
+  token = events.mask(Mask.of(even))
+  for kind in odd { expect events.next() == Event { kind, payload: "{kind}" } }
+  expect events.next() is none
+  finish(edit events, token)
+  for kind in even { expect events.next() == Event { kind, payload: "{kind}" } }
+  expect events.next() is none
 }
 
 test "an event can carry something that can't be copied" {

@@ -39,6 +39,46 @@ test "with a larger limit, only the oldest remaining event moves up, and the new
   expect drain(edit events) == ["a", "r2", "b", "c", "r3", "d", "r4"]
 }
 
+test "each event that moves up takes over the same place" {
+  var events = EventLoop<Text>.new()
+  events.set_limit(reading, 3, :push_out)
+  for (reading_payload, data_payload) in [("r1", "a"), ("r2", "b"), ("r3", "c")] {
+    add(edit events, reading, [reading_payload])
+    add(edit events, incoming, [data_payload])
+  }
+
+  expect events.post(reading, "r4") == :pushed_out(Event { kind: reading, payload: "r1" })
+  expect events.post(reading, "r5") == :pushed_out(Event { kind: reading, payload: "r2" })
+  expect drain(edit events) == ["r3", "a", "b", "c", "r4", "r5"]
+}
+
+test "a place that was taken over is kept when the kind begins to merge" {
+  var events = EventLoop<Text>.new()
+  events.set_limit(reading, 1, :push_out)
+  add(edit events, reading, ["r1"])
+  add(edit events, input, ["key"])
+  expect events.post(reading, "r2") == :pushed_out(Event { kind: reading, payload: "r1" })
+
+  events.set_limit(reading, 1, :merge)
+  expect events.post(reading, "r3") == :merged("r2")
+  expect events.next() == Event { kind: reading, payload: "r3", count: 2 }
+  expect drain(edit events) == ["key"]
+}
+
+test "a place that was taken over is passed on after the limit is raised" {
+  var events = EventLoop<Text>.new()
+  events.set_limit(reading, 1, :push_out)
+  add(edit events, reading, ["r1"])
+  add(edit events, input, ["key"])
+  expect events.post(reading, "r2") == :pushed_out(Event { kind: reading, payload: "r1" })
+
+  events.set_limit(reading, 2, :push_out)
+  add(edit events, reading, ["r3"])
+  add(edit events, incoming, ["a"])
+  expect events.post(reading, "r4") == :pushed_out(Event { kind: reading, payload: "r2" })
+  expect drain(edit events) == ["r3", "key", "a", "r4"]
+}
+
 test "the event that moves up keeps its own payload and count" {
   var events = EventLoop<Text>.new()
   events.set_limit(reading, 2, :merge)

@@ -1,7 +1,7 @@
 // Restoring a token, and when that's refused.
 
 import eventmask { EventLoop, Mask }
-import ./helpers { add, drain, finish, input, reading, signal }
+import ./helpers { add, drain, finish, give_up, input, reading, signal }
 
 test "each restore releases only the kinds that its section added" {
   var events = EventLoop<Text>.new()
@@ -46,4 +46,16 @@ test "two new loops don't accept each other's tokens" {
   expect "{why}" == "the token was issued by another event loop"
   finish(edit ours, our_token)
   finish(edit theirs, returned)
+}
+
+test "a token that was refused for each reason is restored once the inner one is abandoned" {
+  var ours = EventLoop<Text>.new(), theirs = EventLoop<Text>.new()
+  outer = ours.mask(Mask.of([0]))
+  inner = ours.mask(Mask.of([1]))
+  :refused(returned, :wrong_loop) = theirs.restore(outer) else panic("the token isn't theirs")
+  :refused(again, :not_innermost) = ours.restore(returned) else panic("inner is still open")
+  give_up(edit ours, inner)
+  expect ours.current_mask() == Mask.of([0, 1])
+  finish(edit ours, again)
+  expect ours.current_mask() == Mask.empty() and theirs.current_mask() == Mask.empty()
 }

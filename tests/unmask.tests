@@ -59,6 +59,23 @@ test "a later section can mask an unmasked kind again, and every kind can be nam
   expect events.current_mask().kinds() == []
 }
 
+test "an event that moved up while it was masked still has that place once it's unmasked" {
+  var events = EventLoop<Text>.new()
+  events.set_limit(reading, 2, :push_out)
+  token = events.mask(Mask.of([reading, incoming]))
+  for (kind, payload) in [(reading, "r1"), (incoming, "a"), (reading, "r2"), (incoming, "b")] {
+    add(edit events, kind, [payload])
+  }
+
+  expect events.post(reading, "r3") == :pushed_out(Event { kind: reading, payload: "r1" })
+  give_up(edit events, token)
+  expect events.next() is none
+  expect events.unmask(Mask.of([incoming])).kinds() == [2]
+  expect events.next() == Event { kind: incoming, payload: "a" }
+  expect events.unmask(Mask.of([reading])).kinds() == [0]
+  expect drain(edit events) == ["r2", "b", "r3"]
+}
+
 test "unmasking changes no limit and no count" {
   var events = EventLoop<Text>.new()
   events.set_limit(reading, 1, :merge)
@@ -106,6 +123,21 @@ test "an open section keeps a kind that was already masked when it asked for it"
   expect events.unmask(Mask.of([reading])).kinds() == [0]
 }
 
+test "an abandoned middle section's kind can be unmasked once no open section shares it" {
+  var events = EventLoop<Text>.new()
+  outer = events.mask(Mask.of([0]))
+  middle = events.mask(Mask.of([0, 1]))
+  inner = events.mask(Mask.of([1, 2]))
+  give_up(edit events, middle)
+  expect events.unmask(Mask.all()).kinds() == []
+  finish(edit events, inner)
+  expect events.current_mask().kinds() == [0, 1]
+  expect events.unmask(Mask.all()).kinds() == [1]
+  expect events.current_mask().kinds() == [0]
+  finish(edit events, outer)
+  expect events.current_mask().kinds() == []
+}
+
 test "a discarded token's section is still open, so its kinds can't be unmasked" {
   var events = EventLoop<Text>.new()
   discard(events.mask(Mask.of([reading])))
@@ -120,4 +152,15 @@ test "a restore brings back the earlier mask, even a kind that was unmasked mean
   finish(edit events, token)
   expect events.current_mask().kinds() == [0, 2] and drain(edit events) == []
   expect events.unmask(Mask.of([reading])).kinds() == [0] and drain(edit events) == ["r2"]
+}
+
+test "an unmasked kind isn't masked again by a later section's restore, or by an abandon" {
+  var events = EventLoop<Text>.new()
+  give_up(edit events, events.mask(Mask.of([0])))
+  outer = events.mask(Mask.of([1]))
+  expect events.unmask(Mask.of([0])).kinds() == [0]
+  finish(edit events, events.mask(Mask.of([2])))
+  expect events.current_mask().kinds() == [1]
+  give_up(edit events, outer)
+  expect events.current_mask().kinds() == [1]
 }
