@@ -1,8 +1,50 @@
-// Why a kind that's waiting is delivered: no call puts more events ahead of it, and each delivery
-// of another kind takes one away.
+// No kind is starved, because no call puts more events ahead of a kind that's waiting, and each
+// delivery of another kind takes one away.
 
 part of proved
 
+// No kind is starved, whatever is posted and whatever limits are set. This takes steps until a kind
+// is delivered or masked, and returns how many calls of `next` didn't deliver it.
+pub fn wait_for_kind(
+  edit events: EventLoop<Int>,
+  edit tokens: List<Token>,
+  watched: Kind,
+  steps: [Step],
+) -> Int {
+  proved require events.pending(watched) > 0
+
+  claim result < pending_under(old events, kind_count)
+
+  spec place = places(events, watched)[0]
+  proof fewer_ahead_than_pending(events, watched, place, kind_count)
+  var misses = 0
+  for step in steps {
+    // The kind's first place never moves, even if the event that had it is pushed out.
+    invariant places(events, watched).first() == place
+    invariant misses + ahead_under(events, place, kind_count)
+      < pending_under(old events, kind_count)
+
+    if events.current_mask().has(watched) { break }
+    spec before = events
+    answer = take_step(edit events, edit tokens, step)
+    if answer.delivered_of(watched) is not none { break }
+    proof gets_closer(answer, watched, place, before, events, kind_count)
+    if step is :next { misses += 1 }
+  }
+
+  misses
+}
+
+// How many events of the kinds under `end` are pending.
+spec fn pending_under(events: EventLoop<Int>, end: Int) -> Int {
+  if 0 < end <= kind_count {
+    pending_under(events, end - 1) + events.waiting(end - 1).size
+  } else {
+    0
+  }
+}
+
+// The places in line of a kind's pending events, oldest first.
 spec fn places(events: EventLoop<Int>, kind: Kind) -> [Int] {
   events.waiting(kind).map(entry => entry.place)
 }
