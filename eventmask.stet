@@ -115,13 +115,9 @@ pub fn EventLoop.remove_limit(edit self, kind: Kind) {
 // If an event is pushed out, the kind's oldest remaining event takes over its place.
 pub fn EventLoop.post(edit self, kind: Kind, take payload: T) -> PostOutcome<T> {
   spec before = (old self).waiting(kind)
+  spec posted = Entry { place: (old self).back_of_line(), payload: old payload, count: 1 }
 
   claim never panics except [counter.next]
-
-  // It never changes which kind is delivered next, if an event was already ready.
-  claim every ready: Kind {
-    if (old self).is_next(ready) { @is_next(ready) }
-  }
 
   // The limit alone decides which of the four things happens.
   claim if (old self).limit(kind) is some(limit) and before.size == limit.size {
@@ -134,43 +130,23 @@ pub fn EventLoop.post(edit self, kind: Kind, take payload: T) -> PostOutcome<T> 
     result is :added
   }
 
-  claim if result is :added {
-    @pending(kind) == before.size + 1 and identical(@waiting(kind)[..before.size], before)
-  }
+  // Added: the new event joins the back of the line.
+  claim if result is :added { identical(@waiting(kind), before + [posted]) }
 
+  // Refused: the payload comes back, and nothing changes.
   claim if result is :refused(returned) {
     identical(returned, old payload) and identical(self, old self)
   }
 
+  // Pushed out: the oldest event comes back, and the new one joins the back of the line. Then the
+  // oldest that remains, which may be the new one, takes over the place that was left.
   claim if result is :pushed_out(event) {
-    before.size > 0
-      and @pending(kind) == before.size
-      and event.kind == kind
-      and identical(event.payload, before[0].payload)
-      and event.count == before[0].count
-      and @waiting(kind)[0].place == before[0].place
+    before.first() is some(oldest)
+      and identical(event, Event { kind, payload: oldest.payload, count: oldest.count })
+      and identical(@waiting(kind), with_first_at(before[1..] + [posted], oldest.place))
   }
 
-  // The event that takes over that place keeps its own payload and count, and no other one moves.
-  claim if result is :pushed_out(_) and before.size > 1 {
-    identical(@waiting(kind)[0].payload, before[1].payload)
-      and @waiting(kind)[0].count == before[1].count
-      and identical(@waiting(kind)[1..before.size - 1], before[2..])
-  }
-
-  claim if result is :added | :pushed_out(_) {
-    @waiting(kind).last() is some(added)
-      and identical(added.payload, old payload)
-      and added.count == 1
-  }
-
-  // The new event waits behind every other, unless it's the one that takes over a place.
-  claim if result is :added or (result is :pushed_out(_) and before.size > 1) {
-    @waiting(kind).last() is some(added) and every other: Kind {
-      every entry in (old self).waiting(other) { entry.place < added.place }
-    }
-  }
-
+  // Merged: the newest event's payload comes back. It gets the new one, and counts one more post.
   claim if result is :merged(returned) {
     @pending(kind) == before.size
       and before.last() is some(newest)
@@ -182,11 +158,16 @@ pub fn EventLoop.post(edit self, kind: Kind, take payload: T) -> PostOutcome<T> 
       and identical(@waiting(kind)[..before.size - 1], before[..before.size - 1])
   }
 
-  claim every other: Kind {
+  // Whatever the outcome, the other kinds, the mask and the sections are left alone.
+  claim identical(@nesting, old @nesting) and every other: Kind {
     other == kind or identical(@waiting(other), (old self).waiting(other))
   }
 
-  claim identical(@nesting, old @nesting)
+  // It never changes which kind is delivered next, if an event was already ready. This follows from
+  // the claims above, and is here so that no change to them can lose it.
+  claim every ready: Kind {
+    if (old self).is_next(ready) { @is_next(ready) }
+  }
 
   @backlog.post(kind, payload)
 }
@@ -195,23 +176,20 @@ pub fn EventLoop.post(edit self, kind: Kind, take payload: T) -> PostOutcome<T> 
 // mask that counts is the one in force now, and not the one when the event arrived.
 pub fn EventLoop.next(edit self) -> Event<T>? {
   claim never panics
+  claim every kind: Kind { (result?.kind == kind) == (old self).is_next(kind) }
+
+  // The claim above is only as good as `is_next`, so these two rules are also stated without it.
+  claim if result is some(event) { not @current_mask().has(event.kind) }
   claim (result is none)
     == every kind: Kind { @current_mask().has(kind) or (old self).pending(kind) == 0 }
 
+  // It takes that kind's oldest event, and changes nothing else.
   claim if result is some(event) {
-    not @current_mask().has(event.kind) and @backlog.is_after_popping(old @backlog, event)
+    @backlog.is_after_popping(old @backlog, event)
   } else {
     identical(@backlog, old @backlog)
   }
 
-  claim if result is some(event) {
-    every kind: Kind {
-      @current_mask().has(kind)
-        or every entry in @waiting(kind) { (old self).waiting(event.kind)[0].place <= entry.place }
-    }
-  }
-
-  claim every kind: Kind { (result?.kind == kind) == (old self).is_next(kind) }
   claim identical(@nesting, old @nesting)
 
   @backlog.pop(@nesting.mask)
@@ -328,10 +306,25 @@ pub spec fn EventLoop.id(self) -> Int { @nesting.open.loop_id }
 // The open sections, outermost first.
 pub spec fn EventLoop.sections(self) -> [Section] { @nesting.open.in_order }
 
-// The pending events of one kind, oldest first.
+// The pending events of one kind, oldest first. Backlog claims that their places are in that order.
 pub spec fn EventLoop.waiting(self, kind: Kind) -> [Entry<T>] { @backlog.waiting(kind) }
 
-// Whether `next` would deliver an event of this kind.
+// A place behind every pending event.
+spec fn EventLoop.back_of_line(self) -> Int {
+  claim every kind: Kind {
+    every entry in @waiting(kind) { entry.place < result }
+  }
+
+  @backlog.next_place
+}
+
+// The same events, with the first one moved to `place`.
+spec fn with_first_at<T: Owned>(entries: [Entry<T>], place: Int) -> [Entry<T>] {
+  first = entries.first() else return []
+  [Entry { ..first, place }] + entries[1..]
+}
+
+// Whether this kind has the first event in line among those that aren't masked.
 pub spec fn EventLoop.is_next(self, kind: Kind) -> Bool {
   not @current_mask().has(kind) and @waiting(kind).size > 0 and every other: Kind {
     other == kind
