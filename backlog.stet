@@ -1,4 +1,7 @@
 // The events that are pending, and each kind's limit on them.
+//
+// What callers can rely on is claimed in eventmask.stet. The claims on the functions here say the
+// same of each step, which keeps those proofs quick, and also say how fast `next_place` is used up.
 
 import ./counter
 import ./mask { Kind, Mask, kind_count }

@@ -242,6 +242,8 @@ pub fn EventLoop.abandon(edit self, take token: Token) -> AbandonOutcome {
 
   claim never panics
   claim (result is :abandoned) == (old self).sections().has(own)
+
+  // The claim above leaves open whether this loop could have another loop's section.
   claim if own.loop_id != @id() { result is :refused(_, _) }
   claim if result is :refused(returned, why) {
     identical(self, old self) and section_of(returned) == own and why == :wrong_loop

@@ -1,4 +1,5 @@
 // The open critical sections of one loop, the mask that they make, and their tokens.
+// What each call promises is claimed once, on the call in eventmask.stet that makes it.
 
 import ./mask { Kind, Mask }
 import ./sections { Section, Sections }
@@ -42,34 +43,16 @@ fn Token.section(self) -> Section { reveal @hidden }
 pub spec fn section_of(token: Token) -> Section { token.section() }
 
 pub fn Nesting.new(loop_id: Int) -> Nesting {
-  claim result.open.loop_id == loop_id and result.open.in_order.is_empty()
-  claim result.mask == Mask.empty()
-
   Nesting { open: Sections.new(loop_id), mask: Mask.empty() }
 }
 
 pub fn Nesting.enter(edit self, kinds: Mask) -> Token {
-  claim @mask == (old @mask).union(kinds)
-  claim section_of(result).kinds == kinds and section_of(result).earlier == old @mask
-  claim @open.in_order == old @open.in_order + [section_of(result)]
-
   section = @open.add(kinds, earlier: @mask)
   @mask = @mask.union(kinds)
   Token { hidden: Hidden(section) }
 }
 
 pub fn Nesting.restore(edit self, take token: Token) -> Outcome {
-  spec own = section_of(old token)
-
-  claim (result is :restored) == ((old @open.in_order).last() == own)
-  claim if result is :refused(returned, _) {
-    identical(self, old self) and section_of(returned) == own
-  } else {
-    @mask == own.earlier and old @open.in_order == @open.in_order + [own]
-  }
-
-  claim (result is :refused(_, :wrong_loop)) == (own.loop_id != @open.loop_id)
-
   section = token.section()
   if section.loop_id != @open.loop_id { return :refused(token, :wrong_loop) }
   if not @open.is_innermost(section) { return :refused(token, :not_innermost) }
@@ -81,16 +64,6 @@ pub fn Nesting.restore(edit self, take token: Token) -> Outcome {
 }
 
 pub fn Nesting.abandon(edit self, take token: Token) -> AbandonOutcome {
-  spec own = section_of(old token)
-
-  claim (result is :abandoned) == (old @open.in_order).has(own)
-  claim if result is :refused(returned, why) {
-    identical(self, old self) and section_of(returned) == own and why == :wrong_loop
-  }
-
-  claim @mask == old @mask
-  claim @open.in_order == (old @open.in_order).filter(section => section != own)
-
   // A token's section is open for as long as the token lasts, so if it isn't here, it's elsewhere.
   section = token.section()
   if not @open.has(section) { return :refused(token, :wrong_loop) }

@@ -25,7 +25,7 @@ pub type Step =
 type Answer = posted(Kind, Int, PostOutcome<Int>) | delivered(Event<Int>) | nothing
 
 // Makes one call on the loop, and returns what it said about an event. Its claims say what one call
-// does to payloads, counts and places, in the terms of the part that has that name.
+// does to payloads, counts, places and tokens, in the terms of the part that has that name.
 fn take_step(edit events: EventLoop<Int>, edit tokens: List<Token>, step: Step) -> Answer {
   claim every kind: Kind {
     explains_payloads(result, kind, payloads(old events, kind), payloads(events, kind))
@@ -41,6 +41,13 @@ fn take_step(edit events: EventLoop<Int>, edit tokens: List<Token>, step: Step) 
 
   claim every kind: Kind { respects_place(result, kind, old events, events) }
   claim every kind: Kind { result.posted_of(kind) == posted_by(step, kind) }
+  claim every section: Section {
+    explains_tokens(
+      step,
+      spare_tokens(old events, old tokens, section),
+      spare_tokens(events, tokens, section),
+    )
+  }
 
   match step {
     :post(kind, payload) => return :posted(kind, payload, events.post(kind, payload))

@@ -35,3 +35,8 @@ spec fn spare_tokens(events: EventLoop<Int>, tokens: [Token], section: Section) 
   held = tokens.count(token => section_of(token) == section)
   if events.sections().has(section) { held - 1 } else { held }
 }
+
+// Whether a step accounts for what became of a section's spare tokens.
+spec fn explains_tokens(step: Step, before: Int, after: Int) -> Bool {
+  if step is :discard(_) { after <= before } else { after == before }
+}
