@@ -199,7 +199,7 @@ pub spec fn Backlog.is_after_popping(self, before: Backlog<T>, event: Event<T>) 
     }
 }
 
-// Returns the candidate whose first event has the earliest place.
+// Returns the candidate whose first event has the earliest place, or none if there's no candidate.
 fn Backlog.first_in_line(self, candidates: Mask) -> Kind? {
   proved require every kind: Kind {
     if candidates.has(kind) { @occupied.has(kind) }
@@ -214,22 +214,18 @@ fn Backlog.first_in_line(self, candidates: Mask) -> Kind? {
   }
 
   var earliest = try candidates.first()
-  var rest = candidates.excluding(earliest)
-
-  // This isn't a `while`, because a user's release has to see that it ends without Mask's claims.
-  for round in 0..kind_count {
-    invariant every kind: Kind {
-      if rest.has(kind) {
-        candidates.has(kind) and kind >= round
-      } else {
-        not candidates.has(kind) or @waiting(earliest)[0].place <= @waiting(kind)[0].place
+  candidates.excluding(earliest).for_each(kind => {
+    // `stet prove` lists this as "Not proved, since this program doesn't build their code". That's
+    // harmless: it's about the package taken by itself, which has no T to build this for. It's
+    // proved where a T is given, as in proved.stet, and the run fails if it's made false.
+    invariant candidates.has(earliest) and every other: Kind {
+      if other < kind and candidates.has(other) {
+        @waiting(earliest)[0].place <= @waiting(other)[0].place
       }
     }
 
-    next = rest.first() else break
-    if @first_place(next) < @first_place(earliest) { earliest = next }
-    rest = rest.excluding(next)
-  }
+    if @first_place(kind) < @first_place(earliest) { earliest = kind }
+  })
 
   earliest
 }

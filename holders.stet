@@ -30,22 +30,16 @@ pub fn Holders.add(edit self, kinds: Mask) {
   first_held = kinds.difference(@held)
   @held = @held.union(first_held)
 
-  var rest = kinds.difference(first_held)
-  @repeated = @repeated.union(rest)
-  for round in 0..kind_count {
-    invariant every kind: Kind {
-      is_shared = kinds.has(kind) and not first_held.has(kind)
-      if rest.has(kind) {
-        is_shared and kind >= round and @extra[kind] == (old @extra)[kind]
-      } else {
-        @extra[kind] == (old @extra)[kind] + if is_shared { 1 } else { 0 }
-      }
+  shared_kinds = kinds.difference(first_held)
+  @repeated = @repeated.union(shared_kinds)
+  shared_kinds.for_each(kind => {
+    invariant every other: Kind {
+      @extra[other]
+        == (old @extra)[other] + if other < kind and shared_kinds.has(other) { 1 } else { 0 }
     }
 
-    kind = rest.first() else break
     @extra[kind] = counter.next(@extra[kind])
-    rest = rest.without_first()
-  }
+  })
 }
 
 // Takes one holder from each of the kinds.
@@ -61,21 +55,17 @@ pub fn Holders.remove(edit self, kinds: Mask) {
   last_held = kinds.difference(@repeated)
   @held = @held.difference(last_held)
 
-  var rest = kinds.difference(last_held)
-  for round in 0..kind_count {
-    invariant every kind: Kind {
-      is_shared = kinds.has(kind) and not last_held.has(kind)
-      if rest.has(kind) {
-        is_shared and kind >= round and @extra[kind] == (old @extra)[kind]
-      } else {
-        @extra[kind] == (old @extra)[kind] - if is_shared { 1 } else { 0 }
-      }
+  shared_kinds = kinds.difference(last_held)
+  shared_kinds.for_each(kind => {
+    invariant every other: Kind {
+      @extra[other]
+        == (old @extra)[other] - if other < kind and shared_kinds.has(other) { 1 } else { 0 }
     }
 
-    kind = rest.first() else break
+    // Without this test, the subtraction would keep the package's only unproved guard. It takes the
+    // claims to see that it can't fail, and they prove that no call on a loop reaches this panic.
     if @extra[kind] < 1 { panic("a repeated kind has an extra holder") }
     @extra[kind] -= 1
     if @extra[kind] == 0 { @repeated = @repeated.excluding(kind) }
-    rest = rest.without_first()
-  }
+  })
 }

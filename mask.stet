@@ -75,10 +75,30 @@ pub fn Mask.first(self) -> Kind? {
 }
 
 // Leaves out the lowest kind. In a loop this is faster than `excluding`, which waits for `first`.
-internal fn Mask.without_first(self) -> Mask {
+fn Mask.without_first(self) -> Mask {
   claim every kind: Kind { result.has(kind) == (@has(kind) and @first() != kind) }
 
   Mask { bits: masks.clear_first_set_bit(@bits) }
+}
+
+// Visits the kinds in ascending order, and takes no time for those that aren't in the set.
+//
+// `visit` takes an Int and not a Kind so that its invariant can name it, to say that the kinds
+// under it are done. Once they all are, it stands for 64.
+internal inline fn Mask.for_each(self, visit: fn(Int)) {
+  var rest = self
+
+  // This isn't a `while`, because a user's release has to see that it ends without Mask's claims.
+  for round in 0..kind_count {
+    invariant masks.first_set_bit(rest.bits) >= round
+    invariant every kind: Kind {
+      rest.has(kind) == (@has(kind) and kind >= masks.first_set_bit(rest.bits))
+    }
+
+    if rest.first() is none { break }
+    visit(masks.first_set_bit(rest.bits))
+    rest = rest.without_first()
+  }
 }
 
 // Lists the kinds in ascending order.

@@ -22,3 +22,11 @@ test "a mask agrees with a Set" (left: List<Kind>, right: List<Kind>) {
   expect a.without_first() == Mask.of(left.filter(kind => kind != left.min()))
   expect (a == b) == (Set.of(left) == Set.of(right))
 }
+
+test "a walk visits each of a mask's kinds once, in ascending order" (some_kinds: Mask) {
+  for mask in [some_kinds, Mask.empty(), Mask.all()] {
+    var visited = List<Kind>()
+    mask.for_each(kind => visited.push(kind))
+    expect visited == mask.kinds()
+  }
+}
