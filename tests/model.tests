@@ -1,8 +1,8 @@
-// Runs generated steps on two loops, each beside a plain model that was written from the spec.
+// Runs generated steps on two loops, each beside a plain model, and compares every answer. The
+// model's rules are all in plain_loop.tests.
 
-import eventmask {
-  Event, EventLoop, Kind, Limit, LimitRefusal, Mask, PostOutcome, Token, WhenFull, discard,
-}
+import eventmask { EventLoop, Kind, LimitRefusal, Mask, Token, WhenFull, discard }
+import ./plain_loop { PlainLoop }
 
 // With only four kinds, steps often name the same one.
 table Source | kind: Kind {
@@ -15,7 +15,7 @@ table Source | kind: Kind {
 // Small limits often fill up, and are often refused.
 type SmallSize = Int where -1 <= it <= 3
 
-// A u8 picks one of the loop's open sections. The last two hand its token to the other loop.
+// A u8 picks one of the tokens that are held for the loop. The last two hand it to the other loop.
 type Step =
   | post(Source)
   | set_limit(Source, SmallSize, WhenFull)
@@ -33,185 +33,124 @@ type Step =
 
 type Side = left | right
 
-type Model {
-  masked: Set<Kind> = Set(),
-  earlier: List<Set<Kind>> = [],  // This has the mask from before each open section.
-  asked: List<List<Kind>> = [],   // This has the kinds that each open section asked for.
-  pending: List<Event<Int>> = [],
-  limits: Map<Kind, Limit> = Map(),
-}
+// A token, and the model's name for its section.
+unique type Held { name: Int, token: Token }
 
-fn Model.count(self, kind: Kind) -> Int { @pending.count(event => event.kind == kind) }
-
-fn Model.set_limit(edit self, kind: Kind, size: Int, when_full: WhenFull) -> LimitRefusal? {
-  if size <= 0 { return :under_one }
-  if @count(kind) > size { return :under_pending }
-  @limits[kind] = Limit { size, when_full }
-  none
-}
-
-fn Model.post(edit self, kind: Kind, payload: Int) -> PostOutcome<Int> {
-  if @limits.get(kind)?.size != @count(kind) {
-    @pending.push(Event { kind, payload })
-    return :added
-  }
-
-  match @limits[kind].when_full {
-    :refuse => :refused(payload)
-    :push_out => {
-      oldest = @pending.find_where(event => event.kind == kind) else panic("the kind is full")
-      @pending.push(Event { kind, payload })
-      behind = @pending[oldest + 1..].find_where(event => event.kind == kind)
-        else panic("the new event remains")
-      moving_up = @pending.remove(oldest + 1 + behind)
-      :pushed_out(replace(edit @pending[oldest], moving_up))
-    }
-    :merge => {
-      newest = @pending.find_last_where(event => event.kind == kind) else panic("the kind is full")
-      before = @pending[newest]
-      @pending[newest] = Event { kind, payload, count: before.count + 1 }
-      :merged(before.payload)
-    }
-  }
-}
-
-fn Model.next(edit self) -> Event<Int>? {
-  @pending.remove(try @pending.find_where(event => not @masked.has(event.kind)))
-}
-
-fn Model.unmask(edit self, kinds: [Kind]) -> List<Kind> {
-  var unmasked = List<Kind>()
-  for kind in kinds.sorted() {
-    if @masked.has(kind) and not @asked.any(asked => asked.has(kind)) {
-      _ = @masked.swap_remove(kind)
-      unmasked.push(kind)
-    }
-  }
-
-  unmasked
-}
-
-fn try_limit(
-  edit events: EventLoop<Int>,
-  kind: Kind,
-  size: Int,
-  when_full: WhenFull,
-) -> LimitRefusal? {
-  events.set_limit(kind, size, when_full) catch why { return why }
-  none
-}
-
-// The package's loop and the tokens of its open sections, outermost first, beside the model. A
-// section has no token if that was discarded.
-unique type Pair { events: EventLoop<Int>, tokens: List<Token?>, model: Model }
+// The package's loop beside the model, with the tokens that it issued, outermost first.
+unique type Pair { events: EventLoop<Int>, model: PlainLoop, held: List<Held> }
 
 fn Pair.new() -> Pair {
-  Pair { events: EventLoop.new(), tokens: [], model: Model {} }
+  Pair { events: EventLoop.new(), model: PlainLoop.new(), held: [] }
 }
 
-fn Pair.put_back(edit self, at: Int, take token: Token) {
-  @forget(at)
-  @tokens.insert(at, token)
+// `number` is different for each step, so it serves as a payload or as a section's name.
+fn Pair.take_step(edit self, step: Step, number: Int, edit other: Pair) {
+  match step {
+    :post(source) => expect @events.post(source.kind, number) == @model.post(source.kind, number)
+    :set_limit(source, size, when_full) => @set_limit(source.kind, size, when_full)
+    :remove_limit(source) => @remove_limit(source.kind)
+    :next => expect @events.next() == @model.next()
+    :mask(sources) => @mask(number, sources.map(source => source.kind))
+    :unmask(sources) => @unmask(sources.map(source => source.kind))
+    :restore_innermost => @spend(@held.size - 1, (pair, held) => pair.restore(held))
+    :restore(pick) => @spend(Int(pick), (pair, held) => pair.restore(held))
+    :abandon(pick) => @spend(Int(pick), (pair, held) => pair.abandon(held))
+    :discard(pick) => @spend(Int(pick), (_, held) => held.discard())
+    :restore_on_other(pick) => @spend(Int(pick), (_, held) => other.restore(held))
+    :abandon_on_other(pick) => @spend(Int(pick), (_, held) => other.abandon(held))
+    :restore_foreign => @restore_foreign(number)
+  }
 }
 
-fn Pair.forget(edit self, at: Int) {
-  if @tokens.remove(at) is some(_token) { panic("the token was taken out") }
+// Gives `call` one of the tokens, if there are any, and puts it back if it's refused.
+fn Pair.spend(edit self, pick: Int, call: fn(edit Pair, take Held) -> Held?) {
+  if @held.is_empty() { return }
+  at = pick % @held.size
+  held = @held.remove(at)
+  if call(edit self, held) is some(refused) { @held.insert(at, refused) }
 }
 
-fn Pair.restore(edit self, at: Int) {
-  is_innermost = at == @tokens.size - 1
-  token = @tokens[at].take() else return
+fn Pair.set_limit(edit self, kind: Kind, size: Int, when_full: WhenFull) {
+  var refusal: LimitRefusal? = none
+  @events.set_limit(kind, size, when_full) catch why { refusal = why }
+  expect refusal == @model.set_limit(kind, size, when_full)
+}
+
+fn Pair.remove_limit(edit self, kind: Kind) {
+  @events.remove_limit(kind)
+  @model.remove_limit(kind)
+}
+
+fn Pair.mask(edit self, name: Int, kinds: [Kind]) {
+  @held.push(Held { name, token: @events.mask(Mask.of(kinds)) })
+  @model.mask(name, kinds)
+}
+
+fn Pair.unmask(edit self, kinds: [Kind]) {
+  expect @events.unmask(Mask.of(kinds)).kinds() == @model.unmask(kinds)
+}
+
+// Returns the token if it's refused.
+fn Pair.restore(edit self, take held: Held) -> Held? {
+  Held { name, token } = take held
+  refusal = @model.restore(name)
   match @events.restore(token) {
     :restored => {
-      if not is_innermost { panic("an outer token was restored") }
-      @model.masked = @model.earlier.remove(at)
-      _ = @model.asked.remove(at)
-      @forget(at)
+      expect refusal is none
+      none
     }
     :refused(returned, why) => {
-      if is_innermost or why != :not_innermost { panic("a token was wrongly refused: {why}") }
-      @put_back(at, returned)
+      expect refusal == why
+      Held { name, token: returned }
     }
   }
 }
 
-fn Pair.take_step(edit self, step: Step, payload: Int, edit other: EventLoop<Int>) {
-  open = @tokens.size
-  match step {
-    :post(source) => {
-      expect @events.post(source.kind, payload) == @model.post(source.kind, payload)
+// Returns the token if it's refused.
+fn Pair.abandon(edit self, take held: Held) -> Held? {
+  Held { name, token } = take held
+  refusal = @model.abandon(name)
+  match @events.abandon(token) {
+    :abandoned => {
+      expect refusal is none
+      none
     }
-    :set_limit(source, size, when_full) => {
-      expected = @model.set_limit(source.kind, size, when_full)
-      expect try_limit(edit @events, source.kind, size, when_full) == expected
-    }
-    :remove_limit(source) => {
-      @events.remove_limit(source.kind)
-      _ = @model.limits.swap_remove(source.kind)
-    }
-    :next => if @events.next() != @model.next() { panic("the wrong event was delivered") }
-    :mask(sources) => {
-      kinds = sources.map(source => source.kind)
-      @tokens.push(@events.mask(Mask.of(kinds)))
-      @model.earlier.push(@model.masked)
-      @model.masked.extend(kinds)
-      @model.asked.push(kinds)
-    }
-    :unmask(sources) => {
-      kinds = sources.map(source => source.kind)
-      expect @events.unmask(Mask.of(kinds)).kinds() == @model.unmask(kinds)
-    }
-    :restore_innermost => if open > 0 { @restore(open - 1) }
-    :restore(pick) => if open > 0 { @restore(Int(pick) % open) }
-    :abandon(pick) => if open > 0 {
-      at = Int(pick) % open
-      token = @tokens[at].take() else return
-      :abandoned = @events.abandon(token) else panic("the token is ours")
-      _ = @model.earlier.remove(at)
-      _ = @model.asked.remove(at)
-      @forget(at)
-    }
-    :discard(pick) => if open > 0 {
-      token = @tokens[Int(pick) % open].take() else return
-      discard(token)
-    }
-    :restore_foreign => {
-      var fresh = EventLoop<Int>.new()
-      foreign = fresh.mask(Mask.empty())
-      :refused(token, :wrong_loop) = @events.restore(foreign) else panic("the token isn't ours")
-      :restored = fresh.restore(token) else panic("a refused token still works on its own loop")
-    }
-    :restore_on_other(pick) => if open > 0 {
-      at = Int(pick) % open
-      token = @tokens[at].take() else return
-      :refused(returned, :wrong_loop) = other.restore(token) else panic("the token isn't theirs")
-      @put_back(at, returned)
-    }
-    :abandon_on_other(pick) => if open > 0 {
-      at = Int(pick) % open
-      token = @tokens[at].take() else return
-      :refused(returned, :wrong_loop) = other.abandon(token) else panic("the token isn't theirs")
-      @put_back(at, returned)
+    :refused(returned, why) => {
+      expect refusal == why
+      Held { name, token: returned }
     }
   }
+}
+
+// The model isn't told, since discarding changes no loop.
+fn Held.discard(take self) -> Held? {
+  discard(take @token)
+  none
+}
+
+// Tries a new loop's first token here, and then on its own loop.
+fn Pair.restore_foreign(edit self, name: Int) {
+  var fresh = Pair.new()
+  fresh.mask(name, [])
+  fresh.spend(0, (_, held) => @restore(held))
+  fresh.spend(0, (pair, held) => pair.restore(held))
+  fresh.abandon_the_rest()
 }
 
 fn Pair.expect_agreement(self) {
-  expect @events.current_mask().kinds() == @model.masked.keys().sorted()
+  expect @events.current_mask().kinds() == @model.current_mask()
   for source in Source.all {
-    expect @events.pending(source.kind) == @model.count(source.kind)
-    expect @events.limit(source.kind) == @model.limits.get(source.kind)
+    expect @events.pending(source.kind) == @model.pending(source.kind)
+    expect @events.limit(source.kind) == @model.limit(source.kind)
   }
 }
 
 // Only a section with no token can have kept the ones outside it from being restored.
 fn Pair.abandon_the_rest(take self) {
-  var events = take @events, tokens = take @tokens
-  if tokens.pop() is some(some(_token)) { panic("the innermost section should have ended") }
-  for slot in take tokens {
-    token = take slot else continue
-    :abandoned = events.abandon(token) else panic("the token is ours")
-  }
+  var pair = self
+  expect pair.held.all(held => held.name != pair.model.innermost())
+  for _ in 0..pair.held.size { pair.spend(0, (own, held) => own.abandon(held)) }
+  for _held in take pair.held { panic("a token can always be abandoned on its own loop") }
 }
 
 fn expect_agreement_on(steps: [(Side, Step)]) {
@@ -222,8 +161,8 @@ fn expect_agreement_on(steps: [(Side, Step)]) {
   endings = ending.flat_map(step => [(Side.left, step), (Side.right, step)])
   for at, (side, step) in steps + endings {
     match side {
-      :left => left.take_step(step, at, edit right.events)
-      :right => right.take_step(step, at, edit left.events)
+      :left => left.take_step(step, at, edit right)
+      :right => right.take_step(step, at, edit left)
     }
 
     left.expect_agreement()
