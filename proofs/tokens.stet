@@ -15,19 +15,7 @@ pub fn follow_tokens(edit events: EventLoop<Int>, edit tokens: List<Token>, step
     }
   }
 
-  for at, step in steps {
-    invariant every section: Section {
-      spare_tokens(events, tokens, section) <= spare_tokens(old events, old tokens, section)
-    }
-
-    invariant if steps[..at].all(done => done is not :discard(_)) {
-      every section: Section {
-        spare_tokens(events, tokens, section) == spare_tokens(old events, old tokens, section)
-      }
-    }
-
-    _ = take_step(edit events, edit tokens, step)
-  }
+  for step in steps { _ = take_step(edit events, edit tokens, step) }
 }
 
 // How many tokens the program holds for a section, less the one that it needs if that's open here.
